@@ -73,3 +73,17 @@ pub proof fn same_reflections_are_equal(a: Register, b: Register) {
 
   same_members_sorted(a.marks, b.marks, (x, y) => x.rank > y.rank)
 }
+
+pub proof fn same_rank_since(a: Register, b: Register, start: Time) {
+  require every rank: Rank {
+    a.reflects(Mark { rank, seen: start }) == b.reflects(Mark { rank, seen: start })
+  }
+
+  claim a.rank_since(start) == b.rank_since(start)
+
+  spec highest = max(a.rank_since(start), b.rank_since(start))
+  if highest > 0 {
+    prove a.reflects(Mark { rank: highest, seen: start })
+      == b.reflects(Mark { rank: highest, seen: start })
+  }
+}

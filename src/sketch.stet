@@ -1,0 +1,163 @@
+// A sliding HyperLogLog sketch. Its entries say which bit patterns were seen and when, but not who
+// had them.
+import splitmix
+import ./register { Mark, Rank, Register, Time }
+
+// A sketch has 2^precision registers.
+pub type Precision = Int where 4 <= it <= 16
+
+pub data Entry { register: Size, mark: Mark }
+
+// Scrambles a viewer's number. The top bits choose a register, and the run of zeros after them is
+// the rank.
+pub fn entry_for(viewer: u64, seen: Time, precision: Precision) -> Entry {
+  claim result.register < 1 << precision and result.mark.seen == seen
+
+  // Without the increment, viewer 0 would scramble to 0, the rarest pattern of all.
+  hash = splitmix.mix(viewer +% splitmix.increment)
+  rank = min((hash <<% precision).leading_zeros(), 64 - precision) + 1
+  Entry { register: Size(hash >> (64 - precision)), mark: Mark { rank, seen } }
+}
+
+// Whether one of these entries outdoes `probe`, or is the same.
+pub spec fn reflects(entries: [Entry], probe: Entry) -> Bool {
+  any entry in entries {
+    entry.register == probe.register and entry.mark.outdoes(probe.mark)
+  }
+}
+
+pub type Sketch { pub readonly registers: List<Register> }
+
+pub fn Sketch.new(precision: Precision) -> Sketch {
+  claim result.registers.size == 1 << precision
+  claim every probe: Entry { not result.reflects(probe) }
+
+  Sketch { registers: List.filled(1 << precision, Register.new()) }
+}
+
+// Whether the sketch's answers already allow for this entry, which it may not have kept.
+pub spec fn Sketch.reflects(self, entry: Entry) -> Bool {
+  entry.register < @registers.size and @registers[entry.register].reflects(entry.mark)
+}
+
+pub fn Sketch.entry_count(self) -> Int { @registers.sum(register => register.marks.size) }
+
+pub fn Sketch.merge(edit self, entries: [Entry]) {
+  require every entry in entries { entry.register < @registers.size }
+  claim @registers.size == old @registers.size
+
+  // Nothing is lost, and nothing is made up.
+  claim every probe: Entry {
+    @reflects(probe) == ((old self).reflects(probe) or reflects(entries, probe))
+  }
+
+  for at, entry in entries {
+    invariant @registers.size == old @registers.size
+    invariant every probe: Entry {
+      @reflects(probe) == ((old self).reflects(probe) or reflects(entries[..at], probe))
+    }
+
+    @registers[entry.register].add(entry.mark)
+  }
+}
+
+pub fn Sketch.forget_before(edit self, start: Time) {
+  claim @registers.size == old @registers.size
+  claim every probe: Entry {
+    if probe.mark.seen >= start { @reflects(probe) == (old self).reflects(probe) }
+  }
+
+  claim every register in @registers { register.marks.all(mark => mark.seen >= start) }
+
+  for edit register in @registers { register.forget_before(start) }
+}
+
+// The plain HyperLogLog sketch of the window that begins at `start`: each register's highest rank,
+// or 0 if it has none.
+pub fn Sketch.ranks_since(self, start: Time) -> List<Int> {
+  claim result.size == @registers.size
+  claim every at, rank in result { rank == @registers[at].rank_since(start) }
+
+  @registers.map(register => register.rank_since(start))
+}
+
+fn merged(sketch: Sketch, entries: [Entry]) -> Sketch {
+  require every entry in entries { entry.register < sketch.registers.size }
+
+  var after = copy sketch
+  after.merge(entries)
+  after
+}
+
+fn pruned(sketch: Sketch, start: Time) -> Sketch {
+  var after = copy sketch
+  after.forget_before(start)
+  after
+}
+
+proof fn same_reflections_are_equal(a: Sketch, b: Sketch) {
+  require a.registers.size == b.registers.size
+  require every probe: Entry { a.reflects(probe) == b.reflects(probe) }
+  claim a == b
+
+  prove every at in 0..a.registers.size { a.registers[at] == b.registers[at] } by {
+    prove every mark: Mark {
+      a.reflects(Entry { register: at, mark }) == b.reflects(Entry { register: at, mark })
+    }
+
+    register.same_reflections_are_equal(a.registers[at], b.registers[at])
+  }
+}
+
+// Merging the same entries in any order, any number of times, gives an identical sketch.
+pub proof fn order_and_repeats_are_ignored(sketch: Sketch, a: [Entry], b: [Entry]) {
+  require every entry in a { entry.register < sketch.registers.size and b.has(entry) }
+  require every entry in b { a.has(entry) }
+  claim merged(sketch, a) == merged(sketch, b)
+
+  same_reflections_are_equal(merged(sketch, a), merged(sketch, b))
+}
+
+// Nor does it matter how the entries are divided among messages.
+pub proof fn batching_is_ignored(sketch: Sketch, entries: [Entry], cut: Size) {
+  require every entry in entries { entry.register < sketch.registers.size }
+  require cut <= entries.size
+  claim merged(merged(sketch, entries[..cut]), entries[cut..]) == merged(sketch, entries)
+
+  same_reflections_are_equal(
+    merged(merged(sketch, entries[..cut]), entries[cut..]),
+    merged(sketch, entries),
+  )
+}
+
+// Forgetting old entries never changes the answer for a window that begins after them.
+pub proof fn pruning_keeps_answers(sketch: Sketch, cutoff: Time, start: Time) {
+  require cutoff <= start
+  claim pruned(sketch, cutoff).ranks_since(start) == sketch.ranks_since(start)
+
+  spec after = pruned(sketch, cutoff)
+  prove every at in 0..sketch.registers.size {
+    after.registers[at].rank_since(start) == sketch.registers[at].rank_since(start)
+  } by {
+    prove every rank: Rank {
+      after.reflects(Entry { register: at, mark: Mark { rank, seen: start } })
+        == sketch.reflects(Entry { register: at, mark: Mark { rank, seen: start } })
+    }
+
+    register.same_rank_since(after.registers[at], sketch.registers[at], start)
+  }
+}
+
+// Discarding outdone entries never changes an answer: each register gives the highest rank of all
+// the entries that it was ever given for the window.
+pub proof fn discarding_keeps_answers(precision: Precision, entries: [Entry], probe: Entry) {
+  require every entry in entries { entry.register < 1 << precision }
+  require probe.register < 1 << precision
+  claim (merged(Sketch.new(precision), entries).ranks_since(probe.mark.seen)[probe.register]
+      >= probe.mark.rank)
+    == any entry in entries {
+      entry.register == probe.register
+        and entry.mark.seen >= probe.mark.seen
+        and entry.mark.rank >= probe.mark.rank
+    }
+}
