@@ -1,0 +1,68 @@
+// The times for which one node's views are accounted for. A node that has never restarted needs
+// one span. A restart leaves a hole, from the last news that got out until the node came back.
+import ./register { Time }
+
+// It includes `from`, but not `until`.
+pub data Span { from: Time, until: Time } where from < until
+
+pub fn Span.has(self, time: Time) -> Bool { @from <= time < @until }
+
+pub type Coverage { pub readonly spans: List<Span> = [] }
+  // The spans are in order, with a hole after each.
+  claim every j in 0..@spans.size {
+    every i in 0..j { @spans[i].until < @spans[j].from }
+  }
+
+pub fn Coverage.new() -> Coverage {
+  claim result.spans.is_empty()
+
+  Coverage {}
+}
+
+pub spec fn Coverage.has(self, time: Time) -> Bool {
+  any span in @spans { span.has(time) }
+}
+
+pub fn Coverage.add(edit self, span: Span) {
+  claim every time: Time { @has(time) == ((old self).has(time) or span.has(time)) }
+
+  // The spans from `first` up to `end` touch the new one, and are joined to it.
+  first = @spans.find_where(kept => kept.until >= span.from) else @spans.size
+  end = @spans.find_where(kept => kept.from > span.until) else @spans.size
+  if first == end {
+    @spans.insert(first, span)
+    return
+  }
+
+  @spans[first] = Span {
+    from: min(span.from, @spans[first].from),
+    until: max(span.until, @spans[end - 1].until),
+  }
+
+  @spans.remove_range(first + 1, end)
+}
+
+pub fn Coverage.forget_before(edit self, start: Time) {
+  claim every time: Time { @has(time) == ((old self).has(time) and time >= start) }
+
+  @spans.retain(span => span.until > start)
+  if @spans.first() is some(first) and first.from < start {
+    @spans[0] = Span { from: start, until: first.until }
+  }
+}
+
+// The first time at or after `start` that isn't covered.
+pub fn Coverage.first_missing(self, start: Time) -> Time {
+  claim result >= start and not @has(result)
+  claim every time: Time {
+    if start <= time < result { @has(time) }
+  }
+
+  span = @spans.first_where(kept => kept.has(start)) else return start
+  span.until
+}
+
+// When the news resumes after `time`, if it does.
+pub fn Coverage.next_start(self, time: Time) -> Time? {
+  @spans.first_where(span => span.from > time)?.from
+}
