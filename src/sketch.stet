@@ -72,6 +72,41 @@ pub fn Sketch.forget_before(edit self, start: Time) {
   for edit register in @registers { register.forget_before(start) }
 }
 
+// The entries that were seen at `start` or later, in order of register.
+pub fn Sketch.entries_since(self, start: Time) -> List<Entry> {
+  claim every entry in result { entry.mark.seen >= start and @reflects(entry) }
+  claim every probe: Entry {
+    if probe.mark.seen >= start and @reflects(probe) { reflects(result, probe) }
+  }
+
+  var entries = List<Entry>()
+  for at, register in @registers {
+    invariant every entry in entries { entry.mark.seen >= start and @reflects(entry) }
+    invariant every probe: Entry {
+      if probe.register < at and probe.mark.seen >= start and @reflects(probe) {
+        reflects(entries, probe)
+      }
+    }
+
+    for done, mark in register.marks {
+      invariant every entry in entries { entry.mark.seen >= start and @reflects(entry) }
+      invariant every probe: Entry {
+        if probe.register < at and probe.mark.seen >= start and @reflects(probe) {
+          reflects(entries, probe)
+        }
+      }
+
+      invariant every earlier in register.marks[..done] {
+        if earlier.seen >= start { entries.has(Entry { register: at, mark: earlier }) }
+      }
+
+      if mark.seen >= start { entries.push(Entry { register: at, mark }) }
+    }
+  }
+
+  entries
+}
+
 // The plain HyperLogLog sketch of the window that begins at `start`: each register's highest rank,
 // or 0 if it has none.
 pub fn Sketch.ranks_since(self, start: Time) -> List<Int> {

@@ -1,0 +1,157 @@
+// What a node knows: a sketch, and for each node, the times whose views are in that sketch.
+//
+// Coverage only ever travels in a bulletin, together with the entries that back it. That keeps it
+// honest, which means that every view that it covers is reflected in the sketch.
+import ./coverage { Coverage, Span }
+import ./register { Time }
+import ./sketch { Entry, Precision, Sketch }
+
+// A packet has one byte for a node's id.
+pub type NodeId = Int where 0 <= it < 256
+pub type NodeCount = Int where 1 <= it <= 256
+
+// Says that all of a node's views in this span are accounted for.
+pub data News { node: NodeId, span: Span }
+
+pub data Bulletin { entries: List<Entry> = [], news: List<News> = [] }
+
+// A view that a node really had. Only claims use this, since no node keeps its views.
+pub data View { node: NodeId, entry: Entry }
+
+pub spec fn mentions(news: [News], node: NodeId, time: Time) -> Bool {
+  any item in news { item.node == node and item.span.has(time) }
+}
+
+pub spec fn Bulletin.is_honest_about(self, view: View) -> Bool {
+  not mentions(@news, view.node, view.entry.mark.seen) or sketch.reflects(@entries, view.entry)
+}
+
+pub type Knowledge { pub readonly sketch: Sketch, pub readonly coverage: List<Coverage> }
+
+pub spec fn Knowledge.covers(self, node: NodeId, time: Time) -> Bool {
+  node < @coverage.size and @coverage[node].has(time)
+}
+
+pub spec fn Knowledge.is_honest_about(self, view: View) -> Bool {
+  not @covers(view.node, view.entry.mark.seen) or @sketch.reflects(view.entry)
+}
+
+pub fn Knowledge.new(nodes: NodeCount, precision: Precision) -> Knowledge {
+  claim every view: View { result.is_honest_about(view) }
+
+  Knowledge { sketch: Sketch.new(precision), coverage: List.filled(nodes, Coverage.new()) }
+}
+
+pub fn Knowledge.merge(edit self, bulletin: Bulletin) {
+  require every entry in bulletin.entries { entry.register < @sketch.registers.size }
+  require every item in bulletin.news { item.node < @coverage.size }
+  claim every node: NodeId {
+    every time: Time {
+      @covers(node, time) == ((old self).covers(node, time) or mentions(bulletin.news, node, time))
+    }
+  }
+
+  claim every probe: Entry {
+    @sketch.reflects(probe)
+      == ((old @sketch).reflects(probe) or sketch.reflects(bulletin.entries, probe))
+  }
+
+  claim every view: View {
+    if (old self).is_honest_about(view) and bulletin.is_honest_about(view) {
+      @is_honest_about(view)
+    }
+  }
+
+  @sketch.merge(bulletin.entries)
+  add_news(edit @coverage, bulletin.news)
+}
+
+fn add_news(edit coverage: List<Coverage>, news: [News]) {
+  require every item in news { item.node < coverage.size }
+  claim coverage.size == old coverage.size
+  claim every node in 0..min(coverage.size, 256) {
+    every time: Time {
+      coverage[node].has(time) == ((old coverage)[node].has(time) or mentions(news, node, time))
+    }
+  }
+
+  for at, item in news {
+    invariant coverage.size == old coverage.size
+    invariant every node in 0..min(coverage.size, 256) {
+      every time: Time {
+        coverage[node].has(time)
+          == ((old coverage)[node].has(time) or mentions(news[..at], node, time))
+      }
+    }
+
+    coverage[item.node].add(item.span)
+  }
+}
+
+pub fn Knowledge.forget_before(edit self, start: Time) {
+  claim every node: NodeId {
+    every time: Time {
+      @covers(node, time) == ((old self).covers(node, time) and time >= start)
+    }
+  }
+
+  claim every view: View {
+    if (old self).is_honest_about(view) { @is_honest_about(view) }
+  }
+
+  @sketch.forget_before(start)
+  for edit spans in @coverage { spans.forget_before(start) }
+}
+
+// The coverage from `start` on.
+pub fn Knowledge.news_since(self, start: Time) -> List<News> {
+  claim every item in result {
+    item.span.from >= start and every time: Time {
+      if item.span.has(time) { @covers(item.node, time) }
+    }
+  }
+
+  var news = List<News>()
+  for node, covered in @coverage {
+    for span in covered.spans {
+      if span.until > start {
+        news.push(News { node, span: Span { from: max(span.from, start), until: span.until } })
+      }
+    }
+  }
+
+  news
+}
+
+// All that's known from `start` on. An entry is only ever outdone by one that's at least as new, so
+// this backs its own news, whatever its reader knows already.
+pub fn Knowledge.bulletin_since(self, start: Time) -> Bulletin {
+  claim every view: View {
+    if @is_honest_about(view) { result.is_honest_about(view) }
+  }
+
+  claim every entry in result.entries { @sketch.reflects(entry) }
+
+  Bulletin { entries: @sketch.entries_since(start), news: @news_since(start) }
+}
+
+// The changes for a peer that has this news: all that's known from the first moment at which this
+// node knows more. Times before `oldest` are ignored, since the peer may have pruned them.
+pub fn Knowledge.changes_for(self, peer_news: [News], oldest: Time) -> Bulletin {
+  require every item in peer_news { item.node < @coverage.size }
+  claim every view: View {
+    if @is_honest_about(view) { result.is_honest_about(view) }
+  }
+
+  claim every entry in result.entries { @sketch.reflects(entry) }
+
+  var peer = List.filled(@coverage.size, Coverage.new())
+  add_news(edit peer, peer_news)
+  lacking = @news_since(oldest).filter_map(item => {
+    missing = peer[item.node].first_missing(item.span.from)
+    if missing < item.span.until { missing } else { none }
+  })
+
+  start = lacking.min() else return Bulletin {}
+  @bulletin_since(start)
+}

@@ -1,0 +1,47 @@
+import ./register { Mark }
+
+fn entry(register: Size, rank: register.Rank, seen: Time) -> Entry {
+  Entry { register, mark: Mark { rank, seen } }
+}
+
+fn news(node: NodeId, from: Time, until: Time) -> News { News { node, span: Span { from, until } } }
+
+// Node 1 was restarted, and nothing is known of it from 40 to 60.
+fn sample() -> Knowledge {
+  var known = Knowledge.new(2, 4)
+  known.merge(Bulletin {
+    entries: [entry(0, 9, 10), entry(0, 2, 70), entry(5, 3, 30), entry(7, 1, 90)],
+    news: [news(0, 0, 100), news(1, 0, 40), news(1, 60, 80)],
+  })
+
+  known
+}
+
+test "a peer that knows nothing gets everything" {
+  var peer = Knowledge.new(2, 4)
+  peer.merge(sample().changes_for([], 0))
+  expect peer == sample()
+}
+
+test "a peer that's up to date gets nothing" {
+  expect sample().changes_for(sample().news_since(0), 0) == Bulletin {}
+}
+
+test "a peer that's behind gets only what came after" {
+  expect sample().changes_for([news(0, 0, 70), news(1, 0, 40), news(1, 60, 99)], 0) == Bulletin {
+    entries: [entry(0, 2, 70), entry(7, 1, 90)],
+    news: [news(0, 70, 100), news(1, 70, 80)],
+  }
+}
+
+test "an old hole is filled even if the peer's latest news is fresh" {
+  changes = sample().changes_for([news(0, 0, 100), news(1, 0, 25), news(1, 60, 80)], 0)
+  expect changes.entries.has(entry(5, 3, 30)) and changes.news.has(news(1, 25, 40))
+}
+
+test "what a peer has pruned isn't sent again" {
+  var peer = sample()
+  peer.forget_before(50)
+  expect peer.sketch.entry_count() == 2
+  expect sample().changes_for(peer.news_since(0), 50) == Bulletin {}
+}
