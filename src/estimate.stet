@@ -1,0 +1,89 @@
+// A node's answer for a window, with the nodes that it can't vouch for.
+import ./estimator
+import ./knowledge { Knowledge, NodeId, View }
+import ./register { Time }
+
+// A length of time, in milliseconds.
+pub type Millis = Size
+
+// A window that ends now. A node is named unless its news covers all of `start..due`.
+pub data Window { start: Time, due: Time }
+
+// The last `length` before `now`, or all of time if there's been less. News always takes a while to
+// arrive, so it's excused the last `grace` of that, but never more than half.
+pub fn recent(now: Time, length: Millis, grace: Millis) -> Window {
+  claim result.start == max(now - length, 0)
+  claim result.due == max(now - grace, (result.start + now + 1) / 2)
+
+  // However long the grace, a node with no news from inside the window can't go unnamed.
+  claim if now > 0 and length > 0 { result.start < result.due <= now }
+
+  elapsed = min(length, now)
+  Window { start: now - elapsed, due: now - min(grace, elapsed / 2) }
+}
+
+// The first stretch of a window that a node's news doesn't cover.
+pub data Gap {
+  node: NodeId,
+  from: Time,
+  until: Time?,  // This is none if there's no later news.
+}
+
+pub data Estimate { viewers: F64, gaps: List<Gap> }
+
+pub spec fn names(gaps: [Gap], node: NodeId) -> Bool {
+  any gap in gaps { gap.node == node }
+}
+
+pub spec fn is_covered(known: Knowledge, node: NodeId, window: Window) -> Bool {
+  every time: Time {
+    if window.start <= time < window.due { known.covers(node, time) }
+  }
+}
+
+pub fn of(known: Knowledge, window: Window) -> Estimate {
+  claim identical(result.viewers, estimator.count_distinct(known.sketch.ranks_since(window.start)))
+
+  // It names each node whose news doesn't cover the window, and no other.
+  claim every node: NodeId {
+    if node < known.coverage.size {
+      names(result.gaps, node) == not is_covered(known, node, window)
+    }
+  }
+
+  // No view is silently left out: either its node is named, or it's in the ranks that are counted.
+  claim every view: View {
+    if view.node < known.coverage.size
+        and known.is_honest_about(view)
+        and window.start <= view.entry.mark.seen < window.due {
+      names(result.gaps, view.node)
+        or known.sketch.ranks_since(window.start)[view.entry.register] >= view.entry.mark.rank
+    }
+  }
+
+  viewers = estimator.count_distinct(known.sketch.ranks_since(window.start))
+  Estimate { viewers, gaps: gaps_in(known, window) }
+}
+
+fn gaps_in(known: Knowledge, window: Window) -> List<Gap> {
+  claim every node: NodeId {
+    if node < known.coverage.size { names(result, node) == not is_covered(known, node, window) }
+  }
+
+  var gaps = List<Gap>()
+  for node, covered in known.coverage {
+    invariant every gap in gaps { gap.node < node }
+    invariant every earlier: NodeId {
+      if earlier < node {
+        names(gaps, earlier) == not is_covered(known, earlier, window)
+      }
+    }
+
+    from = covered.first_missing(window.start)
+    if from < window.due {
+      gaps.push(Gap { node, from, until: covered.next_start(from) })
+    }
+  }
+
+  gaps
+}

@@ -1,0 +1,53 @@
+import ./coverage { Span }
+import ./knowledge { Bulletin, News }
+import ./sketch
+
+test recent {
+  10_000, 4000, 500  => Window { start: 6000, due: 9500 }
+  10_000, 4000, 3000 => Window { start: 6000, due: 8000 }
+  10_000, 1, 3000    => Window { start: 9999, due: 10_000 }
+  1000, 4000, 3000   => Window { start: 0, due: 500 }
+  0, 4000, 3000      => Window { start: 0, due: 0 }
+}
+
+fn news(node: NodeId, from: Time, until: Time) -> News { News { node, span: Span { from, until } } }
+
+// Node 0 is current, 1 went quiet at 80, 2 has a hole from a restart, and 3 was never heard from.
+fn sample() -> Knowledge {
+  var known = Knowledge.new(4, 10)
+  known.merge(Bulletin {
+    entries: [(u64(1), 10), (2, 50), (3, 70), (2, 75)].map(
+      ((viewer, seen)) => sketch.entry_for(viewer, seen, 10)
+    ),
+    news: [news(0, 0, 100), news(1, 0, 80), news(2, 0, 40), news(2, 60, 100)],
+  })
+
+  known
+}
+
+fn named(start: Time, due: Time) -> List<Int> {
+  of(sample(), Window { start, due }).gaps.map(gap => Int(gap.node))
+}
+
+test "a viewer is counted once, in the windows that have their latest view" {
+  counts = [0, 11, 71, 76].map(start => of(sample(), Window { start, due: 90 }).viewers.round())
+  expect counts == [3.0, 2.0, 1.0, 0.0]
+}
+
+test "each gap says what's missing" {
+  expect of(sample(), Window { start: 20, due: 90 }).gaps == [
+    Gap { node: 1, from: 80, until: none },
+    Gap { node: 2, from: 40, until: 60 },
+    Gap { node: 3, from: 20, until: none },
+  ]
+}
+
+test "news that just reaches the grace is enough" {
+  expect named(60, 80) == [3]
+  expect named(60, 81) == [1, 3]
+}
+
+test "a restarted node is named until the window has slid past its hole" {
+  expect named(59, 80) == [2, 3]
+  expect named(60, 80) == [3]
+}
