@@ -1,0 +1,228 @@
+// The rules that each node follows. A node is given the time, views and packets, and returns the
+// packets to send. It saves nothing, so a restart is just a new Node.
+//
+// In each round it asks one peer for what it lacks. It stays with that peer until it has a whole
+// bulletin or runs out of patience, and then moves to the next.
+import random
+import ./coverage { Span }
+import ./estimate { Estimate, Millis }
+import ./knowledge { Bulletin, Knowledge, News, NodeCount, NodeId }
+import ./register { Time }
+import ./sketch { Entry, Precision }
+import ./transfer { Incoming, Outgoing }
+import ./wire { Ask, Budget, Part }
+
+// All the nodes have the same settings.
+pub data Settings {
+  nodes: NodeCount,
+  precision: Precision,
+  horizon: Millis,  // the longest supported window
+  grace: Millis,    // how late a node's news may be before it's named
+  budget: Budget,
+}
+
+pub data Packet { to: NodeId, bytes: List<u8> }
+
+pub type WindowTooLong {}
+pub type BadPacket = malformed | unknown_node | unknown_register | from_the_future
+
+// How many asks in a row a peer may leave unanswered.
+const patience = 3
+
+data Peer { incoming: Incoming, outgoing: Outgoing? = none }
+
+pub type Node {
+  id: NodeId,
+  pub readonly settings: Settings,
+  started: Time,
+  pub readonly now: Time,
+  pub readonly known: Knowledge,
+  // The views of the current millisecond. They join the sketch once it's over and the news can
+  // cover them, since an entry that no news covers might never be asked for.
+  pending: List<Entry> = [],
+  peers: List<Peer>,
+  // The peers that have yet to be asked, from a shuffled list of them all. The last is being asked.
+  to_ask: List<NodeId> = [],
+  unanswered: Size = 0,
+  rng: random.Rng,
+}
+
+// A restart has to take at least a millisecond.
+pub fn Node.new(id: NodeId, settings: Settings, now: Time) -> Node {
+  require id < settings.nodes
+
+  Node {
+    id,
+    settings,
+    started: now,
+    now,
+    known: Knowledge.new(settings.nodes, settings.precision),
+    peers: List.filled(settings.nodes, Peer { incoming: Incoming.new(now) }),
+    rng: random.stream(now, id),
+  }
+}
+
+pub fn Node.see(edit self, viewer: u64, now: Time) {
+  @advance(now)
+  @pending.push(sketch.entry_for(viewer, now, @settings.precision))
+}
+
+// How many different viewers all the nodes had in the `length` before `now`.
+pub fn Node.estimate(edit self, length: Millis, now: Time) -> Estimate {
+  claim fails == (length > old @settings.horizon)
+
+  if length > @settings.horizon { fail WindowTooLong {} }
+  @advance(now)
+  estimate.of(@known, estimate.recent(now, length, @settings.grace))
+}
+
+// One round of gossip. There's no packet if the node has no peers.
+pub fn Node.round(edit self, now: Time) -> Packet? {
+  claim if result is some(packet) { packet.bytes.size <= old @settings.budget }
+
+  @advance(now)
+  @prune()
+  if @unanswered >= patience { @move_to_next_peer() }
+  if @to_ask.is_empty() { @shuffle_peers() }
+  to = try @to_ask.last()
+  @unanswered += 1
+
+  incoming = @peers[to].incoming
+  ask = Ask {
+    sender: @id,
+    stamp: incoming.stamp,
+    received: incoming.received,
+    news: @known.news_since(0),
+  }
+
+  Packet { to, bytes: wire.encode_ask(ask, @settings.budget) }
+}
+
+// Returns the answer, if there is one.
+pub fn Node.receive(edit self, bytes: [u8], now: Time) -> Packet? {
+  claim if succeeds and result is some(packet) { packet.bytes.size <= old @settings.budget }
+
+  @advance(now)
+  message = wire.decode_message(bytes) else fail BadPacket.malformed
+  match message {
+    :ask(ask) => @answer(ask)
+    :part(part) => {
+      @accept(part)
+      none
+    }
+  }
+}
+
+fn Node.advance(edit self, now: Time) {
+  require now >= @now
+
+  if now == @now { return }
+  own_news = News { node: @id, span: Span { from: @now, until: now } }
+
+  // allow(slow-guard): checking the entries costs less than merging them
+  @known.merge(Bulletin { entries: replace(edit @pending, []), news: [own_news] })
+  @now = now
+}
+
+// Where the longest supported window begins.
+fn Node.oldest(self) -> Time { max(@now - @settings.horizon, 0) }
+
+fn Node.prune(edit self) {
+  // What's forgotten is outside every window that's supported, now or later.
+  claim every probe: Entry {
+    if probe.mark.seen >= @now - @settings.horizon {
+      @known.sketch.reflects(probe) == (old @known).sketch.reflects(probe)
+    }
+  }
+
+  claim every node: NodeId {
+    every time: Time {
+      if time >= @now - @settings.horizon {
+        @known.covers(node, time) == (old @known).covers(node, time)
+      }
+    }
+  }
+
+  oldest = @oldest()
+  @known.forget_before(oldest)
+  for edit peer in @peers {
+    if peer.outgoing is some(outgoing) and outgoing.stamp < oldest { peer.outgoing = none }
+  }
+}
+
+fn Node.shuffle_peers(edit self) {
+  for peer in 0..@settings.nodes {
+    if peer != @id { @to_ask.push(peer) }
+  }
+
+  @rng.shuffle(edit @to_ask)
+}
+
+// An unfinished transfer is kept, and resumes on that peer's next turn.
+fn Node.move_to_next_peer(edit self) {
+  _ = @to_ask.pop()
+  @unanswered = 0
+}
+
+fn Node.answer(edit self, ask: Ask) -> Packet? {
+  claim if succeeds and result is some(packet) { packet.bytes.size <= old @settings.budget }
+
+  @check_header(ask.sender, ask.stamp)
+  @check_news(ask.news)
+  if @peers[ask.sender].outgoing is some(outgoing) and outgoing.offset_for(ask) is some(offset) {
+    return @part_of(outgoing, offset, ask.sender)
+  }
+
+  // Two bulletins for one peer mustn't share a stamp, even across a restart.
+  if @now == (@peers[ask.sender].outgoing?.stamp else @started) { return none }
+  changes = @known.changes_for(ask.news, @oldest())
+  fresh = Outgoing { stamp: @now, bytes: wire.encode_bulletin(changes) }
+  packet = @part_of(fresh, 0, ask.sender)
+  @peers[ask.sender].outgoing = fresh
+  packet
+}
+
+fn Node.part_of(self, outgoing: Outgoing, offset: Size, to: NodeId) -> Packet {
+  Packet {
+    to,
+    bytes: wire.encode_part(@id, outgoing.stamp, outgoing.bytes, offset, @settings.budget),
+  }
+}
+
+// Only a whole bulletin is merged, since its news may depend on any of its entries.
+fn Node.accept(edit self, part: Part) {
+  @check_header(part.sender, part.stamp)
+  is_being_asked = @to_ask.last() == part.sender
+  match @peers[part.sender].incoming.accept(part) {
+    :ignored => {}
+    :partial => if is_being_asked { @unanswered = 0 }
+    :complete(bytes) => {
+      if is_being_asked { @move_to_next_peer() }
+      bulletin = wire.decode_bulletin(bytes) else fail BadPacket.malformed
+      @check_news(bulletin.news)
+      @check_entries(bulletin.entries)
+
+      // allow(slow-guard): checking the entries costs less than merging them
+      @known.merge(bulletin)
+    }
+  }
+}
+
+fn Node.check_header(self, sender: NodeId, stamp: Time) {
+  if sender >= @settings.nodes or sender == @id { fail BadPacket.unknown_node }
+  if stamp > @now { fail BadPacket.from_the_future }
+}
+
+fn Node.check_news(self, news: [News]) {
+  if news.any(item => item.node >= @settings.nodes) { fail BadPacket.unknown_node }
+  if news.any(item => item.span.until > @now) { fail BadPacket.from_the_future }
+}
+
+// An entry from the future would be counted in windows that its view isn't in.
+fn Node.check_entries(self, entries: [Entry]) {
+  if entries.any(entry => entry.register >= @known.sketch.registers.size) {
+    fail BadPacket.unknown_register
+  }
+
+  if entries.any(entry => entry.mark.seen >= @now) { fail BadPacket.from_the_future }
+}

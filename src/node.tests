@@ -1,0 +1,96 @@
+import ./estimate { Gap }
+import ./register { Mark }
+
+const small = Settings { nodes: 3, precision: 10, horizon: 1000, grace: 50, budget: 64 }
+
+fn cluster() -> List<Node> { List.filled_by(3, id => Node.new(id, small, 0)) }
+
+// Runs a round each millisecond, in which the `linked` nodes get each other's packets twice.
+fn gossip(edit nodes: List<Node>, linked: [Int], from: Time, until: Time) {
+  for now in from..until {
+    for id in linked {
+      ask = nodes[id].round(now) else panic("it has peers")
+      if not linked.has(ask.to) { continue }
+      for _ in 0..2 {
+        if nodes[ask.to].receive(ask.bytes, now) is some(part) {
+          _ = nodes[id].receive(part.bytes, now)
+        }
+      }
+    }
+  }
+}
+
+test "a viewer that two nodes saw is counted once by all" {
+  var nodes = cluster()
+  for (id, viewer) in [(0, u64(7)), (1, 7), (1, 8), (2, 9)] { nodes[id].see(viewer, 5) }
+  gossip(edit nodes, [0, 1, 2], 10, 30)
+  for edit node in nodes {
+    answer = node.estimate(1000, 30)
+    expect answer.viewers.round() == 3.0 and answer.gaps.is_empty()
+  }
+}
+
+test "news is passed on after its node has gone quiet" {
+  var nodes = cluster()
+  nodes[0].see(7, 5)
+  gossip(edit nodes, [0, 1], 10, 20)
+  gossip(edit nodes, [1, 2], 190, 200)
+  answer = nodes[2].estimate(1000, 200)
+  expect answer.viewers.round() == 1.0
+  expect answer.gaps is [Gap { node: 0, from, until: none }] and 10 <= from < 20
+}
+
+test "a restarted node gets its sketch back, and names itself for what was lost" {
+  var nodes = cluster()
+  for viewer in 0..200 { nodes[0].see(u64(viewer), 5) }
+  gossip(edit nodes, [0, 1, 2], 10, 60)
+  before = nodes[0].estimate(1000, 60).viewers
+  nodes[0].see(999, 60)
+  nodes[0] = Node.new(0, small, 70)
+  gossip(edit nodes, [0, 1, 2], 70, 150)
+  for edit node in nodes {
+    answer = node.estimate(1000, 150)
+    expect answer.viewers == before
+    expect answer.gaps is [Gap { node: 0, until: some(70), .. }]
+    expect node.estimate(80, 150).gaps.is_empty()
+  }
+}
+
+test "a view lasts for just as long as the longest window" {
+  var node = Node.new(0, Settings { ..small, nodes: 1 }, 0)
+  node.see(7, 5)
+  expect node.round(1005) is none
+  expect node.estimate(1000, 1005).viewers.round() == 1.0
+  expect node.estimate(1001, 1005) fails WindowTooLong {}
+  _ = node.round(1006)
+  expect node.known.sketch.entry_count() == 0
+}
+
+fn whole_bulletin(sender: NodeId, bulletin: Bulletin) -> List<u8> {
+  wire.encode_part(sender, 10, wire.encode_bulletin(bulletin), 0, 64)
+}
+
+fn one_entry(register: Size, seen: Time) -> Bulletin {
+  Bulletin { entries: [Entry { register, mark: Mark { rank: 1, seen } }] }
+}
+
+fn one_span(node: NodeId, until: Time) -> Bulletin {
+  Bulletin { news: [News { node, span: Span { from: 0, until } }] }
+}
+
+test "a packet that no peer could have sent changes no answer" {
+  (packet, problem) = each(
+    (wire.encode_part(1, 10, [9], 0, 64), BadPacket.malformed),
+    (whole_bulletin(3, one_entry(0, 0)), BadPacket.unknown_node),
+    (whole_bulletin(0, one_entry(0, 0)), BadPacket.unknown_node),
+    (whole_bulletin(1, one_span(3, 10)), BadPacket.unknown_node),
+    (whole_bulletin(1, one_entry(1024, 0)), BadPacket.unknown_register),
+    (whole_bulletin(1, one_entry(0, 20)), BadPacket.from_the_future),
+    (whole_bulletin(1, one_span(1, 21)), BadPacket.from_the_future),
+  )
+
+  var node = Node.new(0, small, 0)
+  before = node.estimate(20, 20)
+  expect node.receive(packet, 20) fails problem
+  expect node.estimate(20, 20) == before
+}
