@@ -1,0 +1,160 @@
+// These tests keep every view, and judge the nodes against that list.
+import ./network { Split }
+import ./sketch { Entry }
+
+type SmallId = Int where 0 <= it < 4
+type Early = Int where 0 <= it < 250
+type Length = Int where 1 <= it <= 150
+type Fault = crash(SmallId, Early, Length) | split(SmallId, SmallId, Early, Length)
+type Faults = List<Fault> where it.size <= 6
+
+data Weather { loss: Loss, repeats: network.Percent, max_delay: Delay, budget: Budget }
+type Loss = Int where 0 <= it <= 50
+type Delay = Int where 1 <= it <= 12
+type Budget = Int where 64 <= it <= 200
+
+data Sighting { node: NodeId, entry: Entry }
+
+const registers = 32
+const grace = 20
+
+// Every fault is over by 400 ms.
+fn plan_for(weather: Weather, faults: [Fault], horizon: Millis) -> Plan {
+  var splits = List<Split>(), crashes = List<Crash>()
+  for fault in faults {
+    match fault {
+      :crash(node, from, length) =>
+        crashes.push(Crash { node, during: Span { from, until: from + length } })
+      :split(a, b, from, length) =>
+        splits.push(Split { side: [a, b], during: Span { from, until: from + length } })
+    }
+  }
+
+  Plan {
+    settings: Settings { nodes: 4, precision: 5, horizon, grace, budget: weather.budget },
+    interval: 3,
+    conditions: Conditions {
+      loss: weather.loss,
+      repeats: weather.repeats,
+      max_delay: weather.max_delay,
+      splits,
+    },
+    crashes,
+  }
+}
+
+// Shows up to two viewers to the live nodes, and moves on a millisecond.
+fn busy_tick(edit cluster: Cluster, edit rng: random.Rng, edit views: List<Sighting>) {
+  for _ in 0..rng.below(3) {
+    node = rng.choice(cluster.live_nodes()) else break
+    viewer = u64(rng.below(500))
+    cluster.see(node, viewer)
+    views.push(Sighting { node, entry: sketch.entry_for(viewer, cluster.now, 5) })
+  }
+
+  cluster.tick()
+}
+
+// A plain HyperLogLog sketch.
+fn plain_ranks(views: [Sighting]) -> List<Int> {
+  var ranks = List.filled(registers, 0)
+  for view in views {
+    ranks[view.entry.register] = max(ranks[view.entry.register], view.entry.mark.rank)
+  }
+
+  ranks
+}
+
+fn Cluster.ranks(self, id: NodeId, start: Time) -> List<Int> {
+  node = @nodes[id] else panic("it's down")
+  node.known.sketch.ranks_since(start)
+}
+
+fn check_estimates(edit cluster: Cluster, views: [Sighting], length: Millis) {
+  start = max(cluster.now - length, 0)
+  in_window = views.filter(view => view.entry.mark.seen >= start)
+  most = plain_ranks(in_window)
+  for id in cluster.live_nodes() {
+    answer = cluster.estimate(id, length) else panic("it's live")
+    vouched_for = in_window.filter(view => {
+      view.entry.mark.seen < cluster.now - grace
+        and answer.gaps.all(gap => gap.node != view.node or view.entry.mark.seen < gap.from)
+    })
+
+    least = plain_ranks(vouched_for)
+    for at, rank in cluster.ranks(id, start) { expect least[at] <= rank <= most[at] }
+  }
+}
+
+test "whatever fails, no count is inflated, and no view is left out unless its node is named" (
+  weather: Weather,
+  faults: Faults,
+  seed: Int,
+) {
+  set_time_limit(120s)
+  var cluster = Cluster.new(plan_for(weather, faults, 200), random.stream(seed, 0))
+  var rng = random.stream(seed, 1), views = List<Sighting>()
+  while cluster.now < 500 {
+    busy_tick(edit cluster, edit rng, edit views)
+    if cluster.now % 11 == 0 { check_estimates(edit cluster, views, rng.between(1, 200)) }
+  }
+
+  expect cluster.network.totals.largest <= weather.budget
+}
+
+test "after the faults, the nodes come to hold the same sketch" (
+  weather: Weather,
+  faults: Faults,
+  seed: Int,
+) {
+  set_time_limit(120s)
+  var cluster = Cluster.new(plan_for(weather, faults, 10_000), random.stream(seed, 0))
+  var rng = random.stream(seed, 1), views = List<Sighting>()
+  while cluster.now < 450 { busy_tick(edit cluster, edit rng, edit views) }
+  while cluster.now < 2000 { cluster.tick() }
+
+  sketches = cluster.nodes.filter_map(node => node?.known.sketch)
+  expect sketches.size == 4 and sketches.all(other => other == sketches[0])
+
+  // Only a crash loses anything.
+  if faults.all(fault => fault is :split(_, _, _, _)) {
+    var central = sketch.Sketch.new(5)
+    central.merge(views.map(view => view.entry))
+    expect sketches[0] == central
+  }
+}
+
+fn named_by(edit cluster: Cluster, id: NodeId, length: Millis) -> List<Int> {
+  answer = cluster.estimate(id, length) else panic("it's down")
+  answer.gaps.map(gap => Int(gap.node))
+}
+
+test "each side of a split names the other until it heals" {
+  calm = Weather { loss: 0, repeats: 0, max_delay: 1, budget: 200 }
+  var cluster = Cluster.new(plan_for(calm, [:split(0, 1, 100, 100)], 1000), random.new(1))
+  for (time, by_first, by_last) in [
+    (99, List<Int>(), List<Int>()),
+    (199, [2, 3], [0, 1]),
+    (240, [], []),
+  ] {
+    while cluster.now < time { cluster.tick() }
+    expect named_by(edit cluster, 0, 1000) == by_first
+    expect named_by(edit cluster, 3, 1000) == by_last
+  }
+}
+
+test "news keeps moving when the sketch changes faster than the budget can carry" {
+  tight = Weather { loss: 0, repeats: 0, max_delay: 1, budget: 64 }
+  plan = plan_for(tight, [], 1000)
+  var cluster =
+    Cluster.new(Plan { ..plan, settings: Settings { ..plan.settings, grace: 150 } }, random.new(1))
+  while cluster.now < 600 {
+    for id in 0..4 {
+      for count in 0..5 { cluster.see(id, u64(cluster.now * 100 + id * 10 + count)) }
+    }
+
+    cluster.tick()
+  }
+
+  for id in 0..4 { expect named_by(edit cluster, id, 500).is_empty() }
+}
