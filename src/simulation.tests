@@ -1,0 +1,92 @@
+import ./cluster { Crash }
+import ./coverage { Span }
+import ./network { Conditions, Split }
+import ./node { Settings }
+
+const settings = Settings { nodes: 3, precision: 8, horizon: 2000, grace: 200, budget: 400 }
+
+fn scenario_for(plan: Plan) -> Scenario {
+  Scenario {
+    plan,
+    seed: 1,
+    duration: 5500,
+    report_every: 1000,
+    windows: [1000, 2000],
+    views_per_second: 1000,
+    audience: 1_000_000_000_000,
+  }
+}
+
+fn reports_of(scenario: Scenario) -> List<Report> {
+  var simulation = Simulation.new(scenario), reports = List<Report>()
+  while simulation.next_report() is some(report) { reports.push(report) }
+  reports
+}
+
+test "the exact count is of the views in the window, when no viewer comes twice" {
+  var simulation = Simulation.new(scenario_for(Plan { settings, interval: 10 }))
+  var views_by_second = [0].map(n => n)
+  for second in 1..=5 {
+    report = simulation.next_report() else panic("the run isn't over")
+    views_by_second.push(simulation.views)
+    expect report.at == 1000 * second
+    expect report.windows[0].exact == simulation.views - views_by_second[second - 1]
+    expect report.windows[1].exact == simulation.views - views_by_second[max(second - 2, 0)]
+  }
+
+  expect simulation.next_report()?.at == 5500
+  expect simulation.next_report() is none
+}
+
+test "a small audience is counted once, however often it comes back" {
+  conditions = Conditions { repeats: 100, max_delay: 5 }
+  scenario = Scenario { ..scenario_for(Plan { settings, interval: 10, conditions }), audience: 4 }
+  for report in reports_of(scenario) {
+    for window in report.windows {
+      expect window.exact == 4
+      expect window.by_node.all(answer => answer?.viewers.round() == 4.0)
+    }
+  }
+}
+
+test "an estimate that names nobody is close, through losses, a split and a restart" {
+  plan = Plan {
+    settings,
+    interval: 10,
+    conditions: Conditions {
+      loss: 20,
+      repeats: 20,
+      max_delay: 5,
+      splits: [Split { side: [0], during: Span { from: 1100, until: 2100 } }],
+    },
+    crashes: [Crash { node: 2, during: Span { from: 2900, until: 3100 } }],
+  }
+
+  var unqualified = 0, far_off = 0
+  for report in reports_of(Scenario { ..scenario_for(plan), seed: each(1..=5) }) {
+    for window in report.windows {
+      for answer in window.by_node.filter_map(by_node => by_node) {
+        error = (answer.viewers / F64(window.exact) - 1.0).abs()
+        if answer.gaps.is_empty() {
+          unqualified += 1
+          expect error < 3.5 * estimator.standard_error(256)
+        } else if error > 0.4 {
+          far_off += 1
+        }
+      }
+    }
+  }
+
+  expect unqualified >= 15 and far_off >= 1
+}
+
+test "there are no views while every node is down" {
+  plan = Plan {
+    settings: Settings { ..settings, nodes: 1 },
+    interval: 10,
+    crashes: [Crash { node: 0, during: Span { from: 0, until: 1500 } }],
+  }
+
+  expect reports_of(scenario_for(plan))[0].windows[0]
+    == Comparison { length: 1000, exact: 0, central: 0.0, by_node: [none] }
+}
