@@ -1,0 +1,142 @@
+// The text that the command prints.
+import time
+import unicode
+import ./coverage { Span }
+import ./estimate { Estimate, Gap, Millis }
+import ./estimator
+import ./simulation { Comparison, Report, Scenario, Simulation }
+
+pub fn introduction(scenario: Scenario) -> Text {
+  plan = scenario.plan
+  (settings, conditions) = (plan.settings, plan.conditions)
+  registers = 1 << settings.precision
+  error = percent(estimator.standard_error(registers))
+  var lines: List<Text> = [
+    "{settings.nodes.with_noun("node", "nodes")}, with sketches of {registers.with_commas()} registers and a standard error of {error}.",
+    "They gossip every {duration(plan.interval)}, in packets of up to {settings.budget.with_commas()} bytes.",
+    "The network loses {conditions.loss}% of packets, repeats {conditions.repeats}%, and takes up to {duration(conditions.max_delay)}.",
+  ]
+
+  for split in conditions.splits {
+    side = if split.side.size == 1 {
+      "node {split.side[0]} is"
+    } else {
+      "nodes {split.side.map(id => "{id}").join(", ")} are"
+    }
+
+    lines.push("{from_to(split.during)}, {side} split from the rest.")
+  }
+
+  for crash in plan.crashes {
+    lines.push(
+      "{from_to(crash.during)}, node {crash.node} is down, and it restarts with an empty memory."
+    )
+  }
+
+  lines.join("\n") + "\n"
+}
+
+pub fn comparisons(report: Report) -> Text {
+  var rows: List<List<Text>> = [
+    ["At {duration(report.at)}", "", "viewers", "error", "missing news"],
+  ]
+  for window in report.windows {
+    rows.push(["  last {duration(window.length)}", "exact", window.exact.with_commas()])
+    rows.push(count_row("central", window.central, window.exact))
+    for id, answer in window.by_node { rows.push(node_row("node {id}", answer, window.exact)) }
+  }
+
+  unicode.format_table(rows, [:left, :left, :right, :right, :left])
+}
+
+fn node_row(name: Str, answer: Estimate?, exact: Int) -> List<Text> {
+  estimate = answer else return ["", name, "down"]
+  var row = count_row(name, estimate.viewers, exact)
+  if not estimate.gaps.is_empty() { row.push(estimate.gaps.map(describe).join(", ")) }
+  row
+}
+
+fn count_row(name: Str, viewers: F64, exact: Int) -> List<Text> {
+  error = relative_error(viewers, exact).map(signed_percent) else "-"
+  ["", name, whole(viewers).with_commas(), error]
+}
+
+fn describe(gap: Gap) -> Text {
+  until = gap.until else return "node {gap.node} since {duration(gap.from)}"
+  "node {gap.node} from {duration(gap.from)} to {duration(until)}"
+}
+
+// The error of the whole number that's printed. There's none to give if there were no viewers.
+fn relative_error(viewers: F64, exact: Int) -> F64? {
+  if exact == 0 { none } else { F64(whole(viewers) - exact) / F64(exact) }
+}
+
+fn whole(viewers: F64) -> Int {
+  viewers.round().to_int() else panic("no run has 2^63 viewers")
+}
+
+data Errors { count: Int = 0, total: F64 = 0.0, worst: F64 = 0.0 }
+
+fn Errors.add(edit self, error: F64) {
+  @count += 1
+  @total += error.abs()
+  @worst = max(@worst, error.abs())
+}
+
+fn Errors.row(self, title: Str) -> List<Text> {
+  if @count == 0 { return [title, "0"] }
+  [title, @count.with_commas(), percent(@total / F64(@count)), percent(@worst)]
+}
+
+// The errors of all the estimates so far.
+pub type Summary {
+  central: Errors = Errors {},
+  covered: Errors = Errors {},
+  stale: Errors = Errors {},
+}
+
+pub fn Summary.new() -> Summary { Summary {} }
+
+pub fn Summary.add(edit self, window: Comparison) {
+  if relative_error(window.central, window.exact) is some(error) { @central.add(error) }
+  for answer in window.by_node {
+    estimate = answer else continue
+    error = relative_error(estimate.viewers, window.exact) else continue
+    if estimate.gaps.is_empty() { @covered.add(error) } else { @stale.add(error) }
+  }
+}
+
+pub fn Summary.table(self) -> Text {
+  rows: List<List<Text>> = [
+    ["Estimates", "count", "mean error", "worst error"],
+    @central.row("  by a central sketch"),
+    @covered.row("  that name nobody"),
+    @stale.row("  that name a node"),
+  ]
+
+  unicode.format_table(rows, [:left, :right, :right, :right])
+}
+
+pub fn traffic(simulation: Simulation) -> Text {
+  totals = simulation.cluster.network.totals
+  packets = totals.sent.with_noun("packet", "packets")
+  fates = "{totals.lost.with_commas()} lost, {totals.repeated.with_commas()} repeated, {totals.cut_off.with_commas()} stopped by a split"
+  "{simulation.views.with_noun("view", "views")}, {packets}: {fates}.\n"
+    + "The packets had {totals.bytes.with_commas()} bytes in all, and the largest had {totals.largest.with_commas()}.\n"
+}
+
+fn from_to(span: Span) -> Text { "From {duration(span.from)} to {duration(span.until)}" }
+
+// As it's written on the command line, such as 40ms, 2m or 1m12.5s.
+pub fn duration(length: Millis) -> Text {
+  text = time.format_duration(Duration.from_ms(length))
+  if text.ends_with("h0m0s") { return text.trim_suffix("0m0s") }
+  if text.ends_with("m0s") { text.trim_suffix("0s") } else { text }
+}
+
+fn percent(fraction: F64) -> Text { "{(100.0 * fraction).to_fixed(1)}%" }
+
+fn signed_percent(fraction: F64) -> Text {
+  size = percent(fraction.abs())
+  if size == "0.0%" { size } else if fraction < 0.0 { "-{size}" } else { "+{size}" }
+}

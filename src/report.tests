@@ -1,0 +1,56 @@
+test duration {
+  0         => "0s"
+  40        => "40ms"
+  70_000    => "1m10s"
+  72_500    => "1m12.5s"
+  120_000   => "2m"
+  3_600_000 => "1h"
+}
+
+test signed_percent {
+  0.0123  => "+1.2%"
+  -0.5    => "-50.0%"
+  -0.0001 => "0.0%"
+}
+
+fn sample() -> Comparison {
+  gaps: List<Gap> = [
+    Gap { node: 0, from: 45_200, until: none },
+    Gap { node: 2, from: 50_000, until: 55_000 },
+  ]
+  Comparison {
+    length: 20_000,
+    exact: 2000,
+    central: 2040.4,
+    by_node: [Estimate { viewers: 2019.6, gaps: [] }, Estimate { viewers: 1500.0, gaps }, none],
+  }
+}
+
+test "a report has each node's estimate, and the nodes that it names" {
+  expect comparisons(Report { at: 60_000, windows: [sample()] }).lines() == [
+    "At 1m                viewers   error  missing news",
+    "  last 20s  exact      2,000",
+    "            central    2,040   +2.0%",
+    "            node 0     2,020   +1.0%",
+    "            node 1     1,500  -25.0%  node 0 since 45.2s, node 2 from 50s to 55s",
+    "            node 2      down",
+  ]
+}
+
+test "the summary keeps apart the estimates that name a node, and skips empty windows" {
+  var summary = Summary.new()
+  summary.add(sample())
+  summary.add(Comparison {
+    ..sample(),
+    central: 1920.0,
+    by_node: [Estimate { viewers: 1940.0, gaps: [] }],
+  })
+
+  summary.add(Comparison { ..sample(), exact: 0 })
+  expect summary.table().lines() == [
+    "Estimates              count  mean error  worst error",
+    "  by a central sketch      2        3.0%         4.0%",
+    "  that name nobody         2        2.0%         3.0%",
+    "  that name a node         1       25.0%        25.0%",
+  ]
+}
