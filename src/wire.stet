@@ -14,7 +14,7 @@ import ./register { Mark, Rank, Time }
 import ./sketch { Entry }
 
 // The most bytes in a packet. The smallest budget has room for any header, and for some data.
-pub type Budget = Size where it >= 64
+pub type Budget = Int where it >= 64
 
 // Asks a peer for what's new. The sender has `received` bytes of the peer's bulletin with this
 // `stamp`, and doesn't want an older one.

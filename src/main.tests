@@ -1,0 +1,87 @@
+// These tests run the real main on a simulated machine.
+import server/scenarios { CommandResult, run_command }
+
+fn with_tool(scene: fn()) { scenarios.run(main, autostart: false, scene) }
+
+const short = "--nodes 2 --duration 10s --every 10s --window 10s --rate 20 --audience 3"
+
+test "a whole run, with a split that's still on at the end" with scenarios {
+  with_tool(() => {
+    result = run_command("{short} --loss 0 --repeats 0 --delay 1ms --split 1@4s..1m")
+    expect result.exit_code == 0 and result.stderr == ""
+    expect result.stdout.lines() == [
+      "2 nodes, with sketches of 1,024 registers and a standard error of 3.3%.",
+      "They gossip every 100ms, in packets of up to 1,200 bytes.",
+      "The network loses 0% of packets, repeats 0%, and takes up to 1ms.",
+      "From 4s to 1m, node 1 is split from the rest.",
+      "",
+      "At 10s               viewers  error  missing news",
+      "  last 10s  exact          3",
+      "            central        3   0.0%",
+      "            node 0         3   0.0%  node 1 since 3.901s",
+      "            node 1         3   0.0%  node 0 since 3.951s",
+      "",
+      "Estimates              count  mean error  worst error",
+      "  by a central sketch      1        0.0%         0.0%",
+      "  that name nobody         0",
+      "  that name a node         2        0.0%         0.0%",
+      "",
+      "220 views, 279 packets: 0 lost, 0 repeated, 120 stopped by a split.",
+      "The packets had 4,348 bytes in all, and the largest had 25.",
+    ]
+  })
+}
+
+test "a run has a split and a crash unless it's told otherwise" with scenarios {
+  with_tool(() => {
+    usual = run_command(short).stdout
+    expect usual.contains("From 2.5s to 4s, node 0 is split from the rest.")
+    expect usual.contains("From 5.5s to 7s, node 1 is down")
+    expect not run_command("{short} --calm").stdout.contains("From")
+
+    chosen = run_command("{short} --crash 0,1@1s..2s").stdout
+    expect chosen.count("From") == 2 and chosen.count("From 1s to 2s") == 2
+  })
+}
+
+test "the seed decides the run" with scenarios {
+  with_tool(() => {
+    expect run_command("{short} --seed 7") == run_command("{short} --seed 7")
+    expect run_command("{short} --seed 7") != run_command("{short} --seed 8")
+  })
+}
+
+test "the smallest runs" with scenarios {
+  arguments = each(
+    "--duration 1ms",
+    "--duration 1s --nodes 1",
+    "--duration 1s --rate 0",
+    "--duration 50ms --window 1ms --interval 1ms",
+  )
+  with_tool(() => {
+    result = run_command(arguments)
+    expect result.exit_code == 0 and result.stdout.contains("The packets had")
+  })
+}
+
+test "a mistake in the options is explained" with scenarios {
+  (arguments, reason) = each(
+    ("--crash 5@1s..2s", "names a node that isn't there"),
+    ("--split 0,1,2,3,4@1s..2s", "has to leave a node on the other side"),
+    ("--crash 0@4m..5m", "begins after the run has ended"),
+    ("--calm --crash 0@1s..2s", "--calm can't go with"),
+    ("--crash 0@2s..2s", "a start and a later end"),
+    ("--split 0@1s", "a start and a later end"),
+    ("--split @1s..2s", "a start and a later end"),
+    ("--window 0s", "above 0"),
+    ("--delay 1500us", "whole number of milliseconds"),
+    ("--budget 63", "--budget"),
+    ("--nodes 257", "--nodes"),
+  )
+
+  with_tool(() => {
+    result = run_command(arguments)
+    expect result.exit_code == 2 and result.stdout == ""
+    expect result.stderr.contains(reason)
+  })
+}

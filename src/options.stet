@@ -1,0 +1,153 @@
+// The command line, and the scenario that it describes.
+import cli
+import time
+import ./cluster { Crash, Plan }
+import ./coverage { Span }
+import ./estimate { Millis }
+import ./knowledge { NodeCount, NodeId }
+import ./network { Conditions, Percent, Split }
+import ./node { Settings }
+import ./report
+import ./simulation { Scenario }
+import ./sketch { Precision }
+import ./wire { Budget }
+
+type Wait = Duration where it >= 0s and is_whole_ms(it), "has to be a whole number of milliseconds"
+
+type Length = Duration
+  where it > 0s and is_whole_ms(it), "has to be a whole number of milliseconds, above 0"
+
+type Audience = Int where it >= 1
+
+fn is_whole_ms(length: Duration) -> Bool { length.micros() % 1000 == 0 }
+
+// Simulates bidding nodes that count a campaign's viewers by gossip, and compares their estimates
+// with exact counts. Without --split, --crash or --calm, a run has one split and one crash.
+pub data Options {
+  nodes: NodeCount = 5,          // how many nodes, which are numbered from 0
+  duration: Length = 3m,         // how long to simulate
+  every: Length = 30s,           // how often to report
+  window: List<Length>,          // a window to count over (20s and 1m if there's none)
+  rate: u32 = 2000,              // views per second, over all nodes
+  audience: Audience = 500_000,  // how many viewers there are
+  precision: Precision = 10,     // a sketch has 2^N registers
+  budget: Budget = 1200,         // the most bytes in a packet
+  interval: Length = 100ms,      // the time between a node's rounds of gossip
+  grace: Wait = 3s,              // how late a node's news may be before it's named
+  loss: Percent = 10,            // the percentage of packets that are lost
+  repeats: Percent = 5,          // the percentage of packets that arrive twice
+  delay: Length = 40ms,          // the longest that a packet takes
+  split: List<Outage>,           // cut some nodes off from the rest, as in 0,1@45s..1m10s
+  crash: List<Outage>,           // stop some nodes and restart them, as in 4@1m40s..2m
+  calm: Bool,                    // have no split and no crash
+  seed: Int = 1,                 // the same seed gives the same run
+}
+
+pub Options is cli.Cli {
+  split as "--split NODES@FROM..UNTIL", crash as "--crash NODES@FROM..UNTIL"
+}
+
+// Some nodes and a span of time, as in 0,1@45s..1m10s.
+pub data Outage { nodes: List<NodeId>, during: Span }
+
+pub Outage is Shown, FromText {
+  misfit = "has to be nodes, a start and a later end, as in 0,1@45s..1m10s"
+
+  fn text(self) -> Text {
+    nodes = @nodes.map(id => "{id}").join(",")
+    "{nodes}@{report.duration(@during.from)}..{report.duration(@during.until)}"
+  }
+
+  fn read(text: Str) -> Outage? {
+    (ids, some(times)) = text.cut('@') else return none
+    (start, some(end)) = times.cut_text("..") else return none
+    var nodes = List<NodeId>()
+    for id in ids.split(',') { nodes.push_unique(try NodeId.of(try id.parse_digits(10))) }
+    (from, until) = (try parse_time(start), try parse_time(end))
+    if from >= until { return none }
+    Outage { nodes, during: Span { from, until } }
+  }
+}
+
+fn parse_time(text: Str) -> Millis? {
+  wait = try Wait.of(try time.parse_duration(text))
+  wait.ms()
+}
+
+pub table Mistake | message: LogLine {
+  unknown_node    | "--split or --crash names a node that isn't there. Nodes are numbered from 0"
+  nothing_to_cut  | "--split has to leave a node on the other side"
+  starts_too_late | "--split or --crash begins after the run has ended"
+  not_calm        | "--calm can't go with --split or --crash"
+}
+
+pub fn Options.scenario(self) -> Scenario {
+  @check_outages()
+  windows: List<Millis> = if @window.is_empty() {
+    [20_000, 60_000]
+  } else {
+    @window.map(length => length.ms())
+  }
+
+  horizon = windows.max() else panic("there's a window")
+  (splits, crashes) = @outages()
+  plan = Plan {
+    settings: Settings {
+      nodes: @nodes,
+      precision: @precision,
+      horizon,
+      grace: @grace.ms(),
+      budget: @budget,
+    },
+    interval: @interval.ms(),
+    conditions: Conditions {
+      loss: @loss,
+      repeats: @repeats,
+      max_delay: @delay.ms(),
+      splits: splits.map(split => Split { side: split.nodes, during: split.during }),
+    },
+    crashes: crashes.flat_map(crash => crash.nodes.map(node => Crash {
+      node,
+      during: crash.during,
+    })),
+  }
+
+  Scenario {
+    plan,
+    seed: @seed,
+    duration: @duration.ms(),
+    report_every: @every.ms(),
+    windows,
+    views_per_second: @rate,
+    audience: @audience,
+  }
+}
+
+fn Options.check_outages(self) {
+  for outage in @split + @crash {
+    if @calm { fail Mistake.not_calm }
+    if outage.nodes.any(id => id >= @nodes) { fail Mistake.unknown_node }
+    if outage.during.from > @duration.ms() { fail Mistake.starts_too_late }
+  }
+
+  if @split.any(split => split.nodes.size == @nodes) { fail Mistake.nothing_to_cut }
+}
+
+// The splits and the crashes. By default, the first half of the nodes is cut off, and later the
+// last node crashes.
+fn Options.outages(self) -> (List<Outage>, List<Outage>) {
+  if @calm or not @split.is_empty() or not @crash.is_empty() { return (@split, @crash) }
+
+  first_half = List.filled_by(@nodes / 2, id => NodeId(id))
+  splits: List<Outage> = if first_half.is_empty() {
+    []
+  } else {
+    [Outage { nodes: first_half, during: @part_of_run(25, 40) }]
+  }
+
+  (splits, [Outage { nodes: [@nodes - 1], during: @part_of_run(55, 70) }])
+}
+
+fn Options.part_of_run(self, from: Percent, until: Percent) -> Span {
+  Span { from: @duration.ms() * from / 100, until: (@duration.ms() * until).ceil_div(100) }
+}
