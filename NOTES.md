@@ -5,7 +5,8 @@ SPEC.md leaves these open. Each has the answer that the program gives today.
 
 - **How old is "too old"?** News of another node is always a little late, so a strict reading would
   name every other node in every estimate. An estimate may miss the last moments of its window
-  without naming anybody. That grace is a setting, and is never more than half of the window.
+  without naming anybody. That grace is a setting, and is never more than a tenth of the window.
+  So a window that's too short for the gossip to keep up with names every other node.
 - **What does a restart keep?** Nothing. The node gets its sketch back from its peers, and the views
   that it hadn't passed on are gone. So it's named, even by itself, until the window has slid past
   the hole, however fresh its latest news is.

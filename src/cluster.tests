@@ -77,7 +77,7 @@ fn check_estimates(edit cluster: Cluster, views: [Sighting], length: Millis) {
   for id in cluster.live_nodes() {
     answer = cluster.estimate(id, length) else panic("it's live")
     vouched_for = in_window.filter(view => {
-      view.entry.mark.seen < cluster.now - grace
+      view.entry.mark.seen < cluster.now - min(grace, (cluster.now - start) / 10)
         and answer.gaps.all(gap => gap.node != view.node or view.entry.mark.seen < gap.from)
     })
 

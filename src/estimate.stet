@@ -10,16 +10,17 @@ pub type Millis = Size
 pub data Window { start: Time, due: Time }
 
 // The last `length` before `now`, or all of time if there's been less. News always takes a while to
-// arrive, so it's excused the last `grace` of that, but never more than half.
+// arrive, so it's excused the last `grace` of that, but never more than a tenth of it, or a count
+// that named nobody could still be far too low.
 pub fn recent(now: Time, length: Millis, grace: Millis) -> Window {
   claim result.start == max(now - length, 0)
-  claim result.due == max(now - grace, (result.start + now + 1) / 2)
+  claim result.due == max(now - grace, (result.start + 9 * now).ceil_div(10))
 
   // However long the grace, a node with no news from inside the window can't go unnamed.
   claim if now > 0 and length > 0 { result.start < result.due <= now }
 
   elapsed = min(length, now)
-  Window { start: now - elapsed, due: now - min(grace, elapsed / 2) }
+  Window { start: now - elapsed, due: now - min(grace, elapsed / 10) }
 }
 
 // The first stretch of a window that a node's news doesn't cover.

@@ -3,10 +3,10 @@ import ./knowledge { Bulletin, News }
 import ./sketch
 
 test recent {
-  10_000, 4000, 500  => Window { start: 6000, due: 9500 }
-  10_000, 4000, 3000 => Window { start: 6000, due: 8000 }
+  10_000, 4000, 300  => Window { start: 6000, due: 9700 }
+  10_000, 4000, 3000 => Window { start: 6000, due: 9600 }
   10_000, 1, 3000    => Window { start: 9999, due: 10_000 }
-  1000, 4000, 3000   => Window { start: 0, due: 500 }
+  1000, 4000, 3000   => Window { start: 0, due: 900 }
   0, 4000, 3000      => Window { start: 0, due: 0 }
 }
 

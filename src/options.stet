@@ -33,7 +33,7 @@ pub data Options {
   precision: Precision = 10,     // a sketch has 2^N registers
   budget: Budget = 1200,         // the most bytes in a packet
   interval: Length = 100ms,      // the time between a node's rounds of gossip
-  grace: Wait = 3s,              // how late a node's news may be before it's named
+  grace: Wait = 3s,              // how late news may be, up to a tenth of the window
   loss: Percent = 10,            // the percentage of packets that are lost
   repeats: Percent = 5,          // the percentage of packets that arrive twice
   delay: Length = 40ms,          // the longest that a packet takes

@@ -90,3 +90,14 @@ test "there are no views while every node is down" {
   expect reports_of(scenario_for(plan))[0].windows[0]
     == Comparison { length: 1000, exact: 0, central: 0.0, by_node: [none] }
 }
+
+test "a long grace doesn't let a short window be far off and name nobody" {
+  plan = Plan { settings: Settings { ..settings, grace: 3000 }, interval: 100 }
+  scenario = Scenario { ..scenario_for(plan), windows: [600], report_every: 250 }
+  for report in reports_of(scenario) {
+    window = report.windows[0]
+    for answer in window.by_node.filter_map(by_node => by_node) {
+      expect not answer.gaps.is_empty() or answer.viewers > 0.85 * window.central
+    }
+  }
+}
