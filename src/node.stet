@@ -71,6 +71,14 @@ pub fn Node.see(edit self, viewer: u64, now: Time) {
 pub fn Node.estimate(edit self, length: Millis, now: Time) -> Estimate {
   claim fails == (length > old @settings.horizon)
 
+  // It names just the nodes whose news doesn't cover the window that was asked for.
+  spec window = estimate.recent(now, length, (old @settings).grace)
+  claim every node: NodeId {
+    if succeeds and node < @known.coverage.size {
+      estimate.names(result.gaps, node) == not estimate.is_covered(@known, node, window)
+    }
+  }
+
   if length > @settings.horizon { fail WindowTooLong {} }
   @advance(now)
   estimate.of(@known, estimate.recent(now, length, @settings.grace))

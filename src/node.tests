@@ -94,3 +94,17 @@ test "a packet that no peer could have sent changes no answer" {
   expect node.receive(packet, 20) fails problem
   expect node.estimate(20, 20) == before
 }
+
+fn packet_after_seeing(viewer: u64) -> Packet? {
+  var nodes = cluster()
+  nodes[0].see(viewer, 5)
+  nodes[0].receive(wire.encode_ask(Ask { sender: 1, stamp: 0, received: 0, news: [] }, 64), 10)
+}
+
+test "a packet can't tell apart two viewers with the same bit pattern" {
+  pattern = sketch.entry_for(7, 5, 10)
+  var twin: u64 = 8
+  while sketch.entry_for(twin, 5, 10) != pattern { twin += 1 }
+  expect packet_after_seeing(7) == packet_after_seeing(twin)
+  expect packet_after_seeing(7) != packet_after_seeing(twin - 1)
+}
