@@ -1,0 +1,33 @@
+#!/bin/sh
+# Runs the built program at full size, and checks its summary.
+set -e
+
+# Prints a column of the summary's row with this title: 1 is the count, and 3 the worst error.
+summary() { sed -n "s/^  $1  *//p" out | tr -d ',%' | awk "{ print \$$2 }"; }
+largest_packet() { sed -n 's/.*the largest had \(.*\)\./\1/p' out | tr -d ,; }
+check() { awk "BEGIN { exit !($1) }" || { echo "failed: $1"; cat out; exit 1; }; }
+
+# With the usual split and crash, the estimates that are far off are the ones that name a node.
+for seed in 1 2 3; do
+  "$PROGRAM" --seed $seed --every 5s > out
+  check "$(summary 'that name nobody' 1) > 100 && $(summary 'that name nobody' 3) < 15"
+  check "$(summary 'that name a node' 3) > 40"
+  check "$(largest_packet) == 1200"
+done
+
+# Getting every packet twice inflates nothing.
+"$PROGRAM" --calm --loss 0 --repeats 100 > out
+check "$(summary 'that name a node' 1) == 0 && $(summary 'that name nobody' 3) < 10"
+
+# If nothing gets through, no estimate claims to be complete.
+"$PROGRAM" --calm --loss 100 > out
+check "$(summary 'that name nobody' 1) == 0"
+
+# The most nodes, whose news doesn't all fit in an ask.
+"$PROGRAM" --calm --nodes 256 --precision 4 --budget 600 --duration 40s --every 40s --window 40s \
+  --grace 4s --interval 50ms --delay 10ms > out
+check "$(summary 'that name nobody' 1) == 256 && $(largest_packet) == 600"
+
+# The largest sketch.
+"$PROGRAM" --calm --precision 16 --budget 60000 --duration 30s --window 30s --rate 10000 > out
+check "$(summary 'that name nobody' 1) == 5 && $(summary 'that name nobody' 3) < 3"
