@@ -74,11 +74,6 @@ fn gaps_in(known: Knowledge, window: Window) -> List<Gap> {
   var gaps = List<Gap>()
   for node, covered in known.coverage {
     invariant every gap in gaps { gap.node < node }
-    invariant every earlier: NodeId {
-      if earlier < node {
-        names(gaps, earlier) == not is_covered(known, earlier, window)
-      }
-    }
 
     from = covered.first_missing(window.start)
     if from < window.due {

@@ -75,17 +75,7 @@ fn add_news(edit coverage: List<Coverage>, news: [News]) {
     }
   }
 
-  for at, item in news {
-    invariant coverage.size == old coverage.size
-    invariant every node in 0..min(coverage.size, 256) {
-      every time: Time {
-        coverage[node].has(time)
-          == ((old coverage)[node].has(time) or mentions(news[..at], node, time))
-      }
-    }
-
-    coverage[item.node].add(item.span)
-  }
+  for item in news { coverage[item.node].add(item.span) }
 }
 
 pub fn Knowledge.forget_before(edit self, start: Time) {

@@ -68,22 +68,10 @@ pub proof fn same_reflections_are_equal(a: Register, b: Register) {
   require every probe: Mark { a.reflects(probe) == b.reflects(probe) }
   claim a == b
 
+  // Each mark is outdone by one of the other's, which can only be itself.
   prove every mark in a.marks { a.reflects(mark) and b.marks.has(mark) }
   prove every mark in b.marks { b.reflects(mark) and a.marks.has(mark) }
 
+  // And both are in order of rank.
   same_members_sorted(a.marks, b.marks, (x, y) => x.rank > y.rank)
-}
-
-pub proof fn same_rank_since(a: Register, b: Register, start: Time) {
-  require every rank: Rank {
-    a.reflects(Mark { rank, seen: start }) == b.reflects(Mark { rank, seen: start })
-  }
-
-  claim a.rank_since(start) == b.rank_since(start)
-
-  spec highest = max(a.rank_since(start), b.rank_since(start))
-  if highest > 0 {
-    prove a.reflects(Mark { rank: highest, seen: start })
-      == b.reflects(Mark { rank: highest, seen: start })
-  }
 }

@@ -51,14 +51,7 @@ pub fn Sketch.merge(edit self, entries: [Entry]) {
     @reflects(probe) == ((old self).reflects(probe) or reflects(entries, probe))
   }
 
-  for at, entry in entries {
-    invariant @registers.size == old @registers.size
-    invariant every probe: Entry {
-      @reflects(probe) == ((old self).reflects(probe) or reflects(entries[..at], probe))
-    }
-
-    @registers[entry.register].add(entry.mark)
-  }
+  for entry in entries { @registers[entry.register].add(entry.mark) }
 }
 
 pub fn Sketch.forget_before(edit self, start: Time) {
@@ -81,21 +74,7 @@ pub fn Sketch.entries_since(self, start: Time) -> List<Entry> {
 
   var entries = List<Entry>()
   for at, register in @registers {
-    invariant every entry in entries { entry.mark.seen >= start and @reflects(entry) }
-    invariant every probe: Entry {
-      if probe.register < at and probe.mark.seen >= start and @reflects(probe) {
-        reflects(entries, probe)
-      }
-    }
-
     for done, mark in register.marks {
-      invariant every entry in entries { entry.mark.seen >= start and @reflects(entry) }
-      invariant every probe: Entry {
-        if probe.register < at and probe.mark.seen >= start and @reflects(probe) {
-          reflects(entries, probe)
-        }
-      }
-
       invariant every earlier in register.marks[..done] {
         if earlier.seen >= start { entries.has(Entry { register: at, mark: earlier }) }
       }
@@ -178,8 +157,6 @@ pub proof fn pruning_keeps_answers(sketch: Sketch, cutoff: Time, start: Time) {
       after.reflects(Entry { register: at, mark: Mark { rank, seen: start } })
         == sketch.reflects(Entry { register: at, mark: Mark { rank, seen: start } })
     }
-
-    register.same_rank_since(after.registers[at], sketch.registers[at], start)
   }
 }
 

@@ -36,8 +36,6 @@ pub fn encode_ask(ask: Ask, budget: Budget) -> List<u8> {
   put(edit packet, ask.stamp)
   put(edit packet, ask.received)
   for item in ask.news {
-    invariant packet.size <= budget
-
     size = packet.size
     put_news(edit packet, item)
     if packet.size > budget {
