@@ -22,5 +22,21 @@ SPEC.md leaves these open. Each has the answer that the program gives today.
 3. Every estimate names the nodes whose news is too old to cover it, and no others. If a node isn't
    named, every view that it had in the window, up to the grace, is in the count.
 4. No packet is larger than the budget, and none has a viewer's number in it.
-5. Once packets get through again, the nodes come to hold the same sketch, however small the budget.
+5. Once packets get through again, the nodes come to hold the same sketch, as long as the budget can
+   carry one in less time than the longest window.
 6. An estimate that names nobody is close to the exact count.
+
+## Other rules
+- The supported windows are those that end now and are no longer than the longest `--window`. A
+  window has its first millisecond but not the current one, and is cut short at the start of the run.
+- A named node is shown with the first stretch that's missing from the window. It may have others.
+- A node that's down is named too, since its peers can't tell that it has no viewers.
+- There are at most 256 nodes, since a packet has one byte for an id. The smallest budget is 64 bytes,
+  which has room for any header.
+- Each view is of a viewer drawn evenly from the audience, and goes to any node that's up, even during
+  a split. While every node is down there are no views.
+- Traffic swings between half and one and a half times `--rate`, over 150 seconds.
+- A split stops the packets that would arrive while it lasts. Splits and crashes may overlap.
+- The last report is at the end of the run. A window with no viewers has no error, and is left out of
+  the summary.
+- The command exits with 2 for a mistake in its options, and with 1 if it can't write its output.
