@@ -70,7 +70,7 @@ name those nodes. Raise `--budget` or lower `--interval` to catch up.
 - No packet that a node sends is larger than the budget.
 
 ## What's only tested
-- On generated runs with losses, repeats, delays, splits and crashes, no node's ranks are ever above
+- On generated runs with losses, repeats, delays, splits and crashes, no node's ranks are above
   those of the real views, or below those of the views that it vouches for.
 - After those faults the nodes hold identical sketches, and without a crash it's the central one.
 - The counts are as close as HyperLogLog's standard error says, and those that name nobody stay close.

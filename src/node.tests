@@ -81,6 +81,8 @@ fn one_span(node: NodeId, until: Time) -> Bulletin {
 test "a packet that no peer could have sent changes no answer" {
   (packet, problem) = each(
     (wire.encode_part(1, 10, [9], 0, 64), BadPacket.malformed),
+    (List<u8>(), BadPacket.malformed),
+    (wire.encode_part(1, 21, [0, 0], 0, 64), BadPacket.from_the_future),
     (whole_bulletin(3, one_entry(0, 0)), BadPacket.unknown_node),
     (whole_bulletin(0, one_entry(0, 0)), BadPacket.unknown_node),
     (whole_bulletin(1, one_span(3, 10)), BadPacket.unknown_node),

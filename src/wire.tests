@@ -60,3 +60,11 @@ test "any bytes can be decoded without a panic" (bytes: List<u8>) {
   expect decode_message(bytes) is none or bytes.size >= 4
   expect decode_bulletin(bytes) is none or bytes.size >= 2
 }
+
+test "a time that's past the end of the clock is refused" {
+  var last = List<u8>()
+  put(edit last, Size.largest())
+  expect decode_bulletin(concat([[0], last, [1, 0]])) is not none
+  expect decode_bulletin(concat([[0], last, [1, 1]])) is none
+  expect decode_message(concat([[0, 0, 0, 0, 1], last, [1]])) is none
+}
