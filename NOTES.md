@@ -39,4 +39,5 @@ SPEC.md leaves these open. Each has the answer that the program gives today.
 - A split stops the packets that would arrive while it lasts. Splits and crashes may overlap.
 - The last report is at the end of the run. A window with no viewers has no error, and is left out of
   the summary.
-- The command exits with 2 for a mistake in its options, and with 1 if it can't write its output.
+- The command exits with 2 for a mistake in its options, and with 1 if it can't write its output. A
+  closed pipe ends it quietly, with 141.

@@ -22,6 +22,10 @@ fn main() -> u8 {
     return cli.report(cli.invalid("audience", mistake.message))
   }
 
-  run(scenario) catch e { return io.report(1, "audience: output was lost: {e}") }
+  run(scenario) catch e {
+    // A reader such as `head` has had enough, which needs no message.
+    return if e.reason is :closed { 141 } else { io.report(1, "audience: output was lost: {e}") }
+  }
+
   0
 }

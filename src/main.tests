@@ -1,5 +1,5 @@
 // These tests run the real main on a simulated machine.
-import server/scenarios { CommandResult, run_command }
+import server/scenarios { CommandResult, run_command, start_command }
 
 fn with_tool(scene: fn()) { scenarios.run(main, autostart: false, scene) }
 
@@ -83,5 +83,13 @@ test "a mistake in the options is explained" with scenarios {
     result = run_command(arguments)
     expect result.exit_code == 2 and result.stdout == ""
     expect result.stderr.contains(reason)
+  })
+}
+
+test "a reader that goes away ends the run with 141" with scenarios {
+  with_tool(() => {
+    process = start_command(short)
+    process.close_output()
+    expect process.wait_for_exit(1m) == 141
   })
 }
