@@ -64,5 +64,10 @@ pub fn Coverage.first_missing(self, start: Time) -> Time {
 
 // When the news resumes after `time`, if it does.
 pub fn Coverage.next_start(self, time: Time) -> Time? {
+  claim if result is some(start) { start > time and @has(start) }
+  claim every later: Time {
+    if not @has(time) and later > time and @has(later) { result is some(start) and start <= later }
+  }
+
   @spans.first_where(span => span.from > time)?.from
 }

@@ -42,6 +42,23 @@ pub spec fn is_covered(known: Knowledge, node: NodeId, window: Window) -> Bool {
   }
 }
 
+// Whether the gap begins at the first moment of the window that its node's news doesn't cover, and
+// lasts until the next moment that it does.
+pub spec fn Gap.is_first_in(self, known: Knowledge, window: Window) -> Bool {
+  window.start <= @from < window.due
+    and is_covered(known, @node, Window { start: window.start, due: @from })
+    and (@until is not some(until) or (@from < until and known.covers(@node, until)))
+    and every time: Time {
+      if time >= @from and known.covers(@node, time) { @until is some(until) and until <= time }
+    }
+}
+
+pub spec fn is_in_order(gaps: [Gap]) -> Bool {
+  every j in 0..gaps.size {
+    every i in 0..j { gaps[i].node < gaps[j].node }
+  }
+}
+
 pub fn of(known: Knowledge, window: Window) -> Estimate {
   claim identical(result.viewers, estimator.count_distinct(known.sketch.ranks_since(window.start)))
 
@@ -50,6 +67,12 @@ pub fn of(known: Knowledge, window: Window) -> Estimate {
     if node < known.coverage.size {
       names(result.gaps, node) == not is_covered(known, node, window)
     }
+  }
+
+  // It names each of those once, with the first stretch that's missing.
+  claim is_in_order(result.gaps)
+  claim every gap in result.gaps {
+    gap.node < known.coverage.size and gap.is_first_in(known, window)
   }
 
   // No view is silently left out: either its node is named, or it's in the ranks that are counted.
@@ -69,6 +92,11 @@ pub fn of(known: Knowledge, window: Window) -> Estimate {
 fn gaps_in(known: Knowledge, window: Window) -> List<Gap> {
   claim every node: NodeId {
     if node < known.coverage.size { names(result, node) == not is_covered(known, node, window) }
+  }
+
+  claim is_in_order(result)
+  claim every gap in result {
+    gap.node < known.coverage.size and gap.is_first_in(known, window)
   }
 
   var gaps = List<Gap>()

@@ -42,6 +42,13 @@ test "each gap says what's missing" {
   ]
 }
 
+test "a node with two holes is shown with the first that's in the window" {
+  var known = Knowledge.new(1, 4)
+  known.merge(Bulletin { news: [news(0, 0, 10), news(0, 20, 30), news(0, 40, 50)] })
+  (start, from, until) = each((0, 10, 20), (15, 15, 20), (19, 19, 20), (20, 30, 40))
+  expect of(known, Window { start, due: 60 }).gaps == [Gap { node: 0, from, until }]
+}
+
 test "news that just reaches the grace is enough" {
   expect named(60, 80) == [3]
   expect named(60, 81) == [1, 3]
