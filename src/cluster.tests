@@ -1,4 +1,6 @@
 // These tests keep every view, and judge the nodes against that list.
+import ./estimate { Gap }
+import ./estimator { count_distinct }
 import ./network { Split }
 import ./sketch { Entry }
 
@@ -70,6 +72,9 @@ fn Cluster.ranks(self, id: NodeId, start: Time) -> List<Int> {
   node.known.sketch.ranks_since(start)
 }
 
+// A gap is its node's first, so there's news up to its start, and again at its end.
+fn is_beside(gap: Gap, time: Time) -> Bool { time < gap.from or gap.until == time }
+
 fn check_estimates(edit cluster: Cluster, views: [Sighting], length: Millis) {
   start = max(cluster.now - length, 0)
   in_window = views.filter(view => view.entry.mark.seen >= start)
@@ -78,11 +83,12 @@ fn check_estimates(edit cluster: Cluster, views: [Sighting], length: Millis) {
     answer = cluster.estimate(id, length) else panic("it's live")
     vouched_for = in_window.filter(view => {
       view.entry.mark.seen < cluster.now - min(grace, (cluster.now - start) / 10)
-        and answer.gaps.all(gap => gap.node != view.node or view.entry.mark.seen < gap.from)
+        and answer.gaps.all(gap => gap.node != view.node or is_beside(gap, view.entry.mark.seen))
     })
 
     least = plain_ranks(vouched_for)
     for at, rank in cluster.ranks(id, start) { expect least[at] <= rank <= most[at] }
+    expect count_distinct(least) <= answer.viewers <= count_distinct(most)
   }
 }
 

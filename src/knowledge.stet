@@ -27,6 +27,9 @@ pub spec fn Bulletin.is_honest_about(self, view: View) -> Bool {
 }
 
 pub type Knowledge { pub readonly sketch: Sketch, pub readonly coverage: List<Coverage> }
+  claim every method {
+    @coverage.size == old @coverage.size and @sketch.registers.size == old @sketch.registers.size
+  }
 
 pub spec fn Knowledge.covers(self, node: NodeId, time: Time) -> Bool {
   node < @coverage.size and @coverage[node].has(time)
@@ -36,7 +39,17 @@ pub spec fn Knowledge.is_honest_about(self, view: View) -> Bool {
   not @covers(view.node, view.entry.mark.seen) or @sketch.reflects(view.entry)
 }
 
+// Whether all that's known is from before `end`.
+pub spec fn Knowledge.is_before(self, end: Time) -> Bool {
+  (every probe: Entry { not @sketch.reflects(probe) or probe.mark.seen < end })
+    and every node: NodeId {
+      every time: Time { not @covers(node, time) or time < end }
+    }
+}
+
 pub fn Knowledge.new(nodes: NodeCount, precision: Precision) -> Knowledge {
+  claim result.coverage.size == nodes and result.sketch.registers.size == 1 << precision
+  claim result.is_before(0)
   claim every view: View { result.is_honest_about(view) }
 
   Knowledge { sketch: Sketch.new(precision), coverage: List.filled(nodes, Coverage.new()) }
@@ -83,6 +96,10 @@ pub fn Knowledge.forget_before(edit self, start: Time) {
     every time: Time {
       @covers(node, time) == ((old self).covers(node, time) and time >= start)
     }
+  }
+
+  claim every probe: Entry {
+    if @sketch.reflects(probe) { (old @sketch).reflects(probe) }
   }
 
   claim every view: View {

@@ -6,6 +6,7 @@
 import random
 import ./coverage { Span }
 import ./estimate { Estimate, Millis }
+import ./estimator
 import ./knowledge { Bulletin, Knowledge, News, NodeCount, NodeId }
 import ./register { Time }
 import ./sketch { Entry, Precision }
@@ -46,10 +47,20 @@ pub type Node {
   unanswered: Size = 0,
   rng: random.Rng,
 }
+  claim @id < @settings.nodes and @known.coverage.size == @settings.nodes
+  claim @known.sketch.registers.size == 1 << @settings.precision
+
+  // Nothing is dated in the future, so a window's count has no view from after its end.
+  claim @known.is_before(@now)
+  claim every entry in @pending { entry.mark.seen == @now }
+  claim every method {
+    @id == old @id and @settings == old @settings and @now >= old @now
+  }
 
 // A restart has to take at least a millisecond.
 pub fn Node.new(id: NodeId, settings: Settings, now: Time) -> Node {
   require id < settings.nodes
+  claim result.id == id and result.settings == settings and result.now == now
 
   Node {
     id,
@@ -71,11 +82,26 @@ pub fn Node.see(edit self, viewer: u64, now: Time) {
 pub fn Node.estimate(edit self, length: Millis, now: Time) -> Estimate {
   claim fails == (length > old @settings.horizon)
 
-  // It names just the nodes whose news doesn't cover the window that was asked for.
+  // The count is the sketch's, over the window that was asked for.
+  claim if succeeds {
+    @now == now
+      and identical(
+        result.viewers,
+        estimator.count_distinct(@known.sketch.ranks_since(max(now - length, 0))),
+      )
+  }
+
+  // It names just the nodes whose news doesn't cover that window, and says what's missing.
   spec window = estimate.recent(now, length, (old @settings).grace)
   claim every node: NodeId {
-    if succeeds and node < @known.coverage.size {
+    if succeeds and node < @settings.nodes {
       estimate.names(result.gaps, node) == not estimate.is_covered(@known, node, window)
+    }
+  }
+
+  claim if succeeds {
+    estimate.is_in_order(result.gaps) and every gap in result.gaps {
+      gap.node < @settings.nodes and gap.is_first_in(@known, window)
     }
   }
 

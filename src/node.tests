@@ -30,6 +30,14 @@ test "a viewer that two nodes saw is counted once by all" {
   }
 }
 
+test "a window has its first millisecond, but not the current one" {
+  var node = Node.new(0, small, 0)
+  for now in 10..=13 { node.see(u64(now), now) }
+  for length in 0..=4 {
+    expect node.estimate(length, 13).viewers.round() == F64(min(length, 3))
+  }
+}
+
 test "news is passed on after its node has gone quiet" {
   var nodes = cluster()
   nodes[0].see(7, 5)

@@ -60,6 +60,10 @@ pub fn Sketch.forget_before(edit self, start: Time) {
     if probe.mark.seen >= start { @reflects(probe) == (old self).reflects(probe) }
   }
 
+  claim every probe: Entry {
+    if @reflects(probe) { (old self).reflects(probe) }
+  }
+
   claim every register in @registers { register.marks.all(mark => mark.seen >= start) }
 
   for edit register in @registers { register.forget_before(start) }
