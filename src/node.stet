@@ -30,37 +30,61 @@ pub type BadPacket = malformed | unknown_node | unknown_register | from_the_futu
 // How many asks in a row a peer may leave unanswered.
 const patience = 3
 
-data Peer { incoming: Incoming, outgoing: Outgoing? = none }
+pub data Peer { incoming: Incoming, outgoing: Outgoing? = none }
 
 pub type Node {
-  id: NodeId,
+  pub readonly id: NodeId,
   pub readonly settings: Settings,
-  started: Time,
+  pub readonly started: Time,
   pub readonly now: Time,
   pub readonly known: Knowledge,
   // The views of the current millisecond. They join the sketch once it's over and the news can
   // cover them, since an entry that no news covers might never be asked for.
   pending: List<Entry> = [],
-  peers: List<Peer>,
+  pub readonly peers: List<Peer>,
   // The peers that have yet to be asked, from a shuffled list of them all. The last is being asked.
   to_ask: List<NodeId> = [],
   unanswered: Size = 0,
   rng: random.Rng,
 }
-  claim @id < @settings.nodes and @known.coverage.size == @settings.nodes
+  claim @id < @settings.nodes and @peers.size == @settings.nodes
+  claim @known.coverage.size == @settings.nodes
   claim @known.sketch.registers.size == 1 << @settings.precision
 
   // Nothing is dated in the future, so a window's count has no view from after its end.
   claim @known.is_before(@now)
   claim every entry in @pending { entry.mark.seen == @now }
   claim every method {
-    @id == old @id and @settings == old @settings and @now >= old @now
+    @id == old @id and @settings == old @settings and @started == old @started and @now >= old @now
   }
+
+  // It takes no bulletin from before it started, and stamps its own with times from after that.
+  claim @started <= @now
+  claim every peer in @peers {
+    peer.incoming.stamp >= @started
+      and (peer.outgoing is not some(outgoing) or @started < outgoing.stamp <= @now)
+  }
+
+  // A stamp is never used for a second bulletin.
+  claim every method {
+    every to in 0..@settings.nodes {
+      @first_free_stamp(to) >= (old self).first_free_stamp(to)
+        and if @peers[to].outgoing is some(outgoing) and outgoing != (old @peers)[to].outgoing {
+          (old self).first_free_stamp(to) <= outgoing.stamp < @first_free_stamp(to)
+        }
+    }
+  }
+
+// The earliest stamp that a new bulletin for this peer could have.
+pub spec fn Node.first_free_stamp(self, to: Int) -> Int {
+  max(@now, 1 + (@peers.get(to)?.outgoing?.stamp else @started))
+}
 
 // A restart has to take at least a millisecond.
 pub fn Node.new(id: NodeId, settings: Settings, now: Time) -> Node {
   require id < settings.nodes
-  claim result.id == id and result.settings == settings and result.now == now
+  claim result.id == id and result.settings == settings
+  claim result.started == now and result.now == now
 
   Node {
     id,

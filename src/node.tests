@@ -74,6 +74,45 @@ test "a view lasts for just as long as the longest window" {
   expect node.known.sketch.entry_count() == 0
 }
 
+// Node 0's answer to an ask from node 1, which knows nothing and has the start of one bulletin.
+fn answer_to(edit node: Node, stamp: Time, received: Size, now: Time) -> Part? {
+  ask = wire.encode_ask(Ask { sender: 1, stamp, received, news: [] }, 64)
+  packet = try node.receive(ask, now)
+  some(:part(part)) = wire.decode_message(packet.bytes) else panic("an answer is a part")
+  part
+}
+
+test "a second bulletin for a peer waits for a stamp of its own" {
+  var node = Node.new(0, small, 0)
+  first = answer_to(edit node, 0, 0, 10) else panic("it has a stamp")
+  expect first.stamp == 10
+  expect answer_to(edit node, 0, 0, 10) == first  // A repeated ask is still answered.
+  expect answer_to(edit node, 10, first.total, 10) is none
+  expect answer_to(edit node, 10, first.total, 11)?.stamp == 11
+}
+
+test "a restarted node doesn't use a stamp that its previous life may have" {
+  var node = Node.new(0, small, 10)
+  expect answer_to(edit node, 0, 0, 10) is none
+  expect answer_to(edit node, 0, 0, 11)?.stamp == 11
+}
+
+test "a restarted node ignores a bulletin from before the restart, and gets a new one" {
+  var nodes = cluster()
+  nodes[0].see(7, 5)
+  gossip(edit nodes, [0, 1], 10, 30)
+
+  // This bulletin only has the latest changes, and is delayed until after the restart.
+  ask = Ask { sender: 1, stamp: 30, received: 0, news: nodes[1].known.news_since(0) }
+  late = nodes[0].receive(wire.encode_ask(ask, 64), 40) else panic("it answers")
+  nodes[1] = Node.new(1, small, 41)
+  _ = nodes[1].receive(late.bytes, 42)
+  expect nodes[1].known.coverage[0].spans.is_empty()
+
+  gossip(edit nodes, [0, 1], 42, 50)
+  expect nodes[1].estimate(50, 50).viewers.round() == 1.0
+}
+
 fn whole_bulletin(sender: NodeId, bulletin: Bulletin) -> List<u8> {
   wire.encode_part(sender, 10, wire.encode_bulletin(bulletin), 0, 64)
 }

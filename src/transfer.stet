@@ -24,13 +24,40 @@ pub type Incoming {
   pub readonly received: Size = 0,
   bytes: List<u8> = [],
 }
+  claim if @received == 0 { @bytes.is_empty() }
+
+// Whether what has arrived is all of this bulletin, or the start of it.
+pub spec fn Incoming.is_from(self, bulletin: [u8]) -> Bool {
+  @received == bulletin.size or (@received < bulletin.size and @bytes == bulletin[..@received])
+}
 
 // It ignores bulletins from before `started`, which were made for the node's previous life.
-pub fn Incoming.new(started: Time) -> Incoming { Incoming { stamp: started } }
+pub fn Incoming.new(started: Time) -> Incoming {
+  claim result.stamp == started and result.received == 0
+
+  Incoming { stamp: started }
+}
 
 pub type Progress = ignored | partial | complete(List<u8>)
 
 pub fn Incoming.accept(edit self, part: Part) -> Progress {
+  // It takes the next part of its bulletin or the first of a later one, and nothing else.
+  spec is_next = part.stamp == old @stamp and part.offset == old @received
+  spec is_later = part.stamp > old @stamp and part.offset == 0
+  claim if is_next or is_later {
+    result is not :ignored and @stamp == part.stamp and @received == part.offset + part.bytes.size
+  } else {
+    result is :ignored and self == old self
+  }
+
+  // As long as a stamp stands for one bulletin, that's what is delivered, when its end arrives.
+  claim every bulletin: List<u8> {
+    if part.is_from(bulletin) and (is_later or (is_next and (old self).is_from(bulletin))) {
+      @is_from(bulletin)
+        and result == if @received == bulletin.size { :complete(bulletin) } else { :partial }
+    }
+  }
+
   if part.stamp > @stamp and part.offset == 0 { self = Incoming { stamp: part.stamp } }
   if part.stamp != @stamp or part.offset != @received { return :ignored }
 
