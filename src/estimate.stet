@@ -2,6 +2,7 @@
 import ./estimator
 import ./knowledge { Knowledge, NodeId, View }
 import ./register { Time }
+import ./sketch { Entry }
 
 // A length of time, in milliseconds.
 pub type Millis = Size
@@ -59,6 +60,24 @@ pub spec fn is_in_order(gaps: [Gap]) -> Bool {
   }
 }
 
+// Whether these ranks allow for each view in the window that's due, unless its node is named for
+// a gap that began by then, and for nothing but views in the window.
+pub spec fn is_accounted_for(views: [View], window: Window, ranks: [Int], gaps: [Gap]) -> Bool {
+  (every view in views {
+    mark = view.entry.mark
+    not (window.start <= mark.seen < window.due)
+      or (any gap in gaps { gap.node == view.node and gap.from <= mark.seen })
+      or (view.entry.register < ranks.size and ranks[view.entry.register] >= mark.rank)
+  })
+    and every probe: Entry {
+      if probe.mark.seen == window.start
+          and probe.register < ranks.size
+          and ranks[probe.register] >= probe.mark.rank {
+        knowledge.is_real(probe, views)
+      }
+    }
+}
+
 pub fn of(known: Knowledge, window: Window) -> Estimate {
   claim identical(result.viewers, estimator.count_distinct(known.sketch.ranks_since(window.start)))
 
@@ -82,6 +101,12 @@ pub fn of(known: Knowledge, window: Window) -> Estimate {
         and window.start <= view.entry.mark.seen < window.due {
       names(result.gaps, view.node)
         or known.sketch.ranks_since(window.start)[view.entry.register] >= view.entry.mark.rank
+    }
+  }
+
+  claim every views: List<View> {
+    if known.is_true_to(views) and views.all(view => view.node < known.coverage.size) {
+      is_accounted_for(views, window, known.sketch.ranks_since(window.start), result.gaps)
     }
   }
 

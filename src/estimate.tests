@@ -1,6 +1,5 @@
 import ./coverage { Span }
 import ./knowledge { Bulletin, News }
-import ./sketch
 
 test recent {
   10_000, 4000, 300  => Window { start: 6000, due: 9700 }

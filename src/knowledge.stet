@@ -26,6 +26,24 @@ pub spec fn Bulletin.is_honest_about(self, view: View) -> Bool {
   not mentions(@news, view.node, view.entry.mark.seen) or sketch.reflects(@entries, view.entry)
 }
 
+// Whether one of these views outdoes `probe`, or is the same.
+pub spec fn is_real(probe: Entry, views: [View]) -> Bool {
+  any view in views {
+    view.entry.register == probe.register and view.entry.mark.outdoes(probe.mark)
+  }
+}
+
+// Whether it leaves out none of these views that its news covers, and makes up no others.
+pub spec fn Bulletin.is_true_to(self, views: [View]) -> Bool {
+  (every view in views { @is_honest_about(view) })
+    and every entry in @entries { is_real(entry, views) }
+}
+
+// Whether all its news is of times before `end`.
+pub spec fn Bulletin.is_before(self, end: Time) -> Bool {
+  every item in @news { item.span.until <= end }
+}
+
 pub type Knowledge { pub readonly sketch: Sketch, pub readonly coverage: List<Coverage> }
   claim every method {
     @coverage.size == old @coverage.size and @sketch.registers.size == old @sketch.registers.size
@@ -37,6 +55,23 @@ pub spec fn Knowledge.covers(self, node: NodeId, time: Time) -> Bool {
 
 pub spec fn Knowledge.is_honest_about(self, view: View) -> Bool {
   not @covers(view.node, view.entry.mark.seen) or @sketch.reflects(view.entry)
+}
+
+pub spec fn Knowledge.is_true_to(self, views: [View]) -> Bool {
+  (every view in views { @is_honest_about(view) })
+    and every probe: Entry { not @sketch.reflects(probe) or is_real(probe, views) }
+}
+
+// Whether it has all the entries and the news that `other` has from `start` on.
+pub spec fn Knowledge.has_all_of(self, other: Knowledge, start: Int) -> Bool {
+  (every probe: Entry {
+    probe.mark.seen < start or not other.sketch.reflects(probe) or @sketch.reflects(probe)
+  })
+    and every node: NodeId {
+      every time: Time {
+        time < start or not other.covers(node, time) or @covers(node, time)
+      }
+    }
 }
 
 // Whether all that's known is from before `end`.
@@ -75,6 +110,10 @@ pub fn Knowledge.merge(edit self, bulletin: Bulletin) {
     }
   }
 
+  claim every views: List<View> {
+    if (old self).is_true_to(views) and bulletin.is_true_to(views) { @is_true_to(views) }
+  }
+
   @sketch.merge(bulletin.entries)
   add_news(edit @coverage, bulletin.news)
 }
@@ -104,6 +143,10 @@ pub fn Knowledge.forget_before(edit self, start: Time) {
 
   claim every view: View {
     if (old self).is_honest_about(view) { @is_honest_about(view) }
+  }
+
+  claim every views: List<View> {
+    if (old self).is_true_to(views) { @is_true_to(views) }
   }
 
   @sketch.forget_before(start)
@@ -151,6 +194,14 @@ pub fn Knowledge.changes_for(self, peer_news: [News], oldest: Time) -> Bulletin 
   }
 
   claim every entry in result.entries { @sketch.reflects(entry) }
+
+  claim every views: List<View> {
+    if @is_true_to(views) { result.is_true_to(views) }
+  }
+
+  claim every end: Time {
+    if @is_before(end) { result.is_before(end) }
+  }
 
   var peer = List.filled(@coverage.size, Coverage.new())
   add_news(edit peer, peer_news)

@@ -7,7 +7,7 @@ import random
 import ./coverage { Span }
 import ./estimate { Estimate, Millis }
 import ./estimator
-import ./knowledge { Bulletin, Knowledge, News, NodeCount, NodeId }
+import ./knowledge { Bulletin, Knowledge, News, NodeCount, NodeId, View }
 import ./register { Time }
 import ./sketch { Entry, Precision }
 import ./transfer { Incoming, Outgoing }
@@ -58,6 +58,9 @@ pub type Node {
     @id == old @id and @settings == old @settings and @started == old @started and @now >= old @now
   }
 
+  // Whatever it does, it forgets nothing that's inside the longest window.
+  claim every method { @known.has_all_of(old @known, @now - @settings.horizon) }
+
   // It takes no bulletin from before it started, and stamps its own with times from after that.
   claim @started <= @now
   claim every peer in @peers {
@@ -80,11 +83,27 @@ pub spec fn Node.first_free_stamp(self, to: Int) -> Int {
   max(@now, 1 + (@peers.get(to)?.outgoing?.stamp else @started))
 }
 
+// Whether all that the node holds is true to these views, which are all that any node has had. Its
+// own news is about to cover the current millisecond, so it has to be holding its views from that.
+pub spec fn Node.is_true_to(self, views: [View]) -> Bool {
+  @known.is_true_to(views)
+    and (every entry in @pending { knowledge.is_real(entry, views) })
+    and (every view in views {
+      view.node != @id or view.entry.mark.seen < @now or @pending.has(view.entry)
+    })
+    and every peer in @peers {
+      peer.outgoing is not some(outgoing) or outgoing.is_true_to(views)
+    }
+}
+
 // A restart has to take at least a millisecond.
 pub fn Node.new(id: NodeId, settings: Settings, now: Time) -> Node {
   require id < settings.nodes
   claim result.id == id and result.settings == settings
   claim result.started == now and result.now == now
+  claim every views: List<View> {
+    if views.all(view => view.node != id or view.entry.mark.seen < now) { result.is_true_to(views) }
+  }
 
   Node {
     id,
@@ -98,6 +117,11 @@ pub fn Node.new(id: NodeId, settings: Settings, now: Time) -> Node {
 }
 
 pub fn Node.see(edit self, viewer: u64, now: Time) {
+  spec view = View { node: old @id, entry: sketch.entry_for(viewer, now, old @settings.precision) }
+  claim every views: List<View> {
+    if (old self).is_true_to(views) { @is_true_to(views + [view]) }
+  }
+
   @advance(now)
   @pending.push(sketch.entry_for(viewer, now, @settings.precision))
 }
@@ -129,6 +153,19 @@ pub fn Node.estimate(edit self, length: Millis, now: Time) -> Estimate {
     }
   }
 
+  claim every views: List<View> {
+    if (old self).is_true_to(views) { @is_true_to(views) }
+  }
+
+  // No view is silently left out of the ranks that are counted, and none is made up.
+  claim every views: List<View> {
+    if succeeds
+        and (old self).is_true_to(views)
+        and views.all(view => view.node < @settings.nodes) {
+      estimate.is_accounted_for(views, window, @known.sketch.ranks_since(window.start), result.gaps)
+    }
+  }
+
   if length > @settings.horizon { fail WindowTooLong {} }
   @advance(now)
   estimate.of(@known, estimate.recent(now, length, @settings.grace))
@@ -137,6 +174,9 @@ pub fn Node.estimate(edit self, length: Millis, now: Time) -> Estimate {
 // One round of gossip. There's no packet if the node has no peers.
 pub fn Node.round(edit self, now: Time) -> Packet? {
   claim if result is some(packet) { packet.bytes.size <= old @settings.budget }
+  claim every views: List<View> {
+    if (old self).is_true_to(views) { @is_true_to(views) }
+  }
 
   @advance(now)
   @prune()
@@ -156,9 +196,24 @@ pub fn Node.round(edit self, now: Time) -> Packet? {
   Packet { to, bytes: wire.encode_ask(ask, @settings.budget) }
 }
 
+pub spec fn Node.can_trust(self, part: Part, views: [View]) -> Bool {
+  part.sender >= @peers.size or any sent: Outgoing {
+    sent.is_true_to(views) and @peers[part.sender].incoming.is_getting(sent, part)
+  }
+}
+
 // Returns the answer, if there is one.
 pub fn Node.receive(edit self, bytes: [u8], now: Time) -> Packet? {
   claim if succeeds and result is some(packet) { packet.bytes.size <= old @settings.budget }
+
+  // It stays true to the views, as long as a part is from a bulletin that is.
+  spec arrived = wire.decode_message(bytes)
+  claim every views: List<View> {
+    if (old self).is_true_to(views)
+        and (arrived is not some(:part(part)) or (old self).can_trust(part, views)) {
+      @is_true_to(views)
+    }
+  }
 
   @advance(now)
   message = wire.decode_message(bytes) else fail BadPacket.malformed
@@ -173,6 +228,9 @@ pub fn Node.receive(edit self, bytes: [u8], now: Time) -> Packet? {
 
 fn Node.advance(edit self, now: Time) {
   require now >= @now
+  claim every views: List<View> {
+    if (old self).is_true_to(views) { @is_true_to(views) }
+  }
 
   if now == @now { return }
   own_news = News { node: @id, span: Span { from: @now, until: now } }
@@ -201,6 +259,10 @@ fn Node.prune(edit self) {
     }
   }
 
+  claim every views: List<View> {
+    if (old self).is_true_to(views) { @is_true_to(views) }
+  }
+
   oldest = @oldest()
   @known.forget_before(oldest)
   for edit peer in @peers {
@@ -224,6 +286,9 @@ fn Node.move_to_next_peer(edit self) {
 
 fn Node.answer(edit self, ask: Ask) -> Packet? {
   claim if succeeds and result is some(packet) { packet.bytes.size <= old @settings.budget }
+  claim every views: List<View> {
+    if (old self).is_true_to(views) { @is_true_to(views) }
+  }
 
   @check_header(ask.sender, ask.stamp)
   @check_news(ask.news)
@@ -249,6 +314,10 @@ fn Node.part_of(self, outgoing: Outgoing, offset: Size, to: NodeId) -> Packet {
 
 // Only a whole bulletin is merged, since its news may depend on any of its entries.
 fn Node.accept(edit self, part: Part) {
+  claim every views: List<View> {
+    if (old self).is_true_to(views) and (old self).can_trust(part, views) { @is_true_to(views) }
+  }
+
   @check_header(part.sender, part.stamp)
   is_being_asked = @to_ask.last() == part.sender
   match @peers[part.sender].incoming.accept(part) {

@@ -3,12 +3,19 @@
 // The receiver drives it: each ask says how much has arrived, and the answer is the next part. So a
 // lost packet is made up for by the next ask, and a repeated one is ignored. A bulletin is known by
 // the time at which it was made, which stays unique when its maker restarts.
+import ./knowledge { Bulletin, View }
 import ./register { Time }
 import ./wire { Ask, Part }
 
 // The latest bulletin that was made for a peer. It's kept as it is until the peer has it all, so a
 // transfer ends however quickly the sketch changes.
 pub data Outgoing { stamp: Time, bytes: List<u8> }
+
+pub spec fn Outgoing.is_true_to(self, views: [View]) -> Bool {
+  any bulletin: Bulletin {
+    wire.encodes(@bytes, bulletin) and bulletin.is_true_to(views) and bulletin.is_before(@stamp)
+  }
+}
 
 // Where the answer to this ask begins, or none if the peer needs a new bulletin.
 pub fn Outgoing.offset_for(self, ask: Ask) -> Size? {
@@ -36,6 +43,11 @@ pub fn Incoming.new(started: Time) -> Incoming {
   claim result.stamp == started and result.received == 0
 
   Incoming { stamp: started }
+}
+
+// Whether the part is from this bulletin, as are those with its stamp that have arrived.
+pub spec fn Incoming.is_getting(self, sent: Outgoing, part: Part) -> Bool {
+  part.is_from(sent.bytes) and (part.stamp != @stamp or @is_from(sent.bytes))
 }
 
 pub type Progress = ignored | partial | complete(List<u8>)

@@ -93,9 +93,17 @@ pub fn decode_message(packet: [u8]) -> Message? {
   read_message(edit input) catch _ { none }
 }
 
+pub spec fn encodes(bytes: [u8], bulletin: Bulletin) -> Bool {
+  opaque
+
+  any base: Time {
+    fits(bulletin.entries, 0, base) and bytes == bulletin_bytes(bulletin, base)
+  }
+}
+
 // The entries have to be in order of register.
 pub fn encode_bulletin(bulletin: Bulletin) -> List<u8> {
-  claim decode_bulletin(result) == bulletin
+  claim encodes(result, bulletin) and decode_bulletin(result) == bulletin
 
   var out = List<u8>()
   put_counted_news(edit out, bulletin.news)
@@ -106,6 +114,10 @@ pub fn encode_bulletin(bulletin: Bulletin) -> List<u8> {
 }
 
 pub fn decode_bulletin(bytes: [u8]) -> Bulletin? {
+  claim every bulletin: Bulletin {
+    if encodes(bytes, bulletin) { result == bulletin }
+  }
+
   var input = cursor.new(bytes)
   read_bulletin(edit input) catch _ { none }
 }
