@@ -2,10 +2,13 @@
 import random
 import ./coverage { Span }
 import ./estimate { Estimate, Millis }
-import ./knowledge { NodeId }
+import ./estimator
+import ./history { Made }
+import ./knowledge { NodeId, View, Views }
 import ./network { Conditions, Network }
-import ./node { Node, Settings }
+import ./node { Node, Packet, Settings }
 import ./register { Time }
+import ./sketch
 
 // For a while this node is down. It then starts again, with nothing in its memory.
 pub data Crash { node: NodeId, during: Span }
@@ -22,7 +25,31 @@ pub type Cluster {
   pub readonly now: Time = 0,
   pub readonly nodes: List<Node?>,  // A node is none while it's down.
   pub readonly network: Network,
+  // Every view that a node has had, and every bulletin that one has made.
+  views: ProofOnly<Views> = proof_only(Views { list: [] }),
+  made: ProofOnly<List<Made>> = proof_only([]),
 }
+  claim @nodes.size == @plan.settings.nodes
+  claim every method { (old @views.list).is_prefix_of(@views.list) }
+  claim every view in @views.list { view.node < @nodes.size and view.entry.mark.seen <= @now }
+  claim every id, slot in @nodes {
+    slot is not some(node)
+      or (node.id == id and node.settings == @plan.settings and node.now <= @now)
+  }
+
+  // Whatever is lost, repeated, delayed or restarted, each node stays true to the real views.
+  claim every slot in @nodes { slot is not some(node) or node.is_true_to(@views) }
+
+  // That's because each bulletin was, and no node takes anything else for one.
+  claim every one in @made {
+    one.bulletin.is_true_to(@views) and one.bulletin.stamp <= @now
+  }
+
+  claim history.has_unique_stamps(@made)
+  claim every slot in @nodes { slot is not some(node) or history.has_only(node, @made) }
+  claim every packet: Packet {
+    not @network.carries(packet) or history.is_genuine(packet, @made)
+  }
 
 pub fn Cluster.new(plan: Plan, take rng: random.Rng) -> Cluster {
   var cluster = Cluster {
@@ -45,12 +72,45 @@ pub fn Cluster.live_nodes(self) -> List<NodeId> {
 }
 
 pub fn Cluster.see(edit self, id: NodeId, viewer: u64) {
+  spec view = View {
+    node: id,
+    entry: sketch.entry_for(viewer, old @now, old @plan.settings.precision),
+  }
+
+  claim @views.list == old @views.list + [view]
+
   edit node = @nodes[id] else panic("a node that's down has no viewers")
   node.see(viewer, @now)
+  prove every other, slot in @nodes {
+    if slot is some(live) { live.is_true_to(@views.and_then(view)) }
+  } by {
+    if other != id and slot is some(live) { history.node_stays_true(live, @views, view) }
+  }
+
+  @views = proof_only(@views.and_then(view))
 }
 
 // It's none if the node is down.
 pub fn Cluster.estimate(edit self, id: NodeId, length: Millis) -> Estimate? {
+  claim if id < @nodes.size {
+    fails == (@nodes[id] is not none and length > @plan.settings.horizon)
+  }
+
+  claim if succeeds { (result is none) == (@nodes[id] is none) }
+
+  // The count is of ranks that allow for just the views that the nodes really had in the window,
+  // apart from those in the grace and those of a node that's named.
+  spec window = estimate.recent(old @now, length, old @plan.settings.grace)
+  claim if succeeds and result is some(answer) and @nodes[id] is some(node) {
+    identical(answer.viewers, estimator.count_distinct(node.known.sketch.ranks_since(window.start)))
+      and estimate.is_accounted_for(
+        @views,
+        window,
+        node.known.sketch.ranks_since(window.start),
+        answer.gaps,
+      )
+  }
+
   edit node = @nodes[id] else return none
   node.estimate(length, @now)
 }
@@ -63,6 +123,9 @@ pub fn Cluster.tick(edit self) {
 }
 
 fn Cluster.stop_and_start_nodes(edit self) {
+  // A node that starts now will vouch for this millisecond, so it can't have had a view in it yet.
+  proved require every view in @views.list { view.entry.mark.seen < @now }
+
   for id in 0..@nodes.size {
     if @plan.crashes.any(crash => crash.node == id and crash.during.has(@now)) {
       @nodes[id] = none
@@ -73,22 +136,31 @@ fn Cluster.stop_and_start_nodes(edit self) {
 }
 
 fn Cluster.deliver_packets(edit self) {
-  while @network.next_arrival(@now) is some(packet) {
-    edit node = @nodes[packet.to] else continue
-    answer = node.receive(packet.bytes, @now) catch problem {
-      panic("a node refused its peer's packet: {problem}")
-    }
+  while @network.next_arrival(@now) is some(packet) { @deliver(packet) }
+}
 
-    if answer is some(reply) { @network.send(packet.to, reply, @now) }
+fn Cluster.deliver(edit self, packet: Packet) {
+  proved require history.is_genuine(packet, @made)
+
+  edit node = @nodes[packet.to] else return
+  answer = node.receive(packet.bytes, @now) catch problem {
+    panic("a node refused its peer's packet: {problem}")
   }
+
+  reply = answer else return
+  @made = proof_only(@made + history.made_for(node, reply.to))
+  @network.send(packet.to, reply, @now)
 }
 
 // The nodes' rounds are spread evenly over the interval.
 fn Cluster.run_rounds(edit self) {
   phase = @now % @plan.interval
   for id in 0..@nodes.size {
-    if phase != @plan.interval * id / @nodes.size { continue }
-    edit node = @nodes[id] else continue
-    if node.round(@now) is some(ask) { @network.send(id, ask, @now) }
+    if phase == @plan.interval * id / @nodes.size { @run_round(id) }
   }
+}
+
+fn Cluster.run_round(edit self, id: NodeId) {
+  edit node = @nodes[id] else return
+  if node.round(@now) is some(ask) { @network.send(id, ask, @now) }
 }

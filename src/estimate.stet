@@ -1,6 +1,6 @@
 // A node's answer for a window, with the nodes that it can't vouch for.
 import ./estimator
-import ./knowledge { Knowledge, NodeId, View }
+import ./knowledge { Knowledge, NodeId, View, Views }
 import ./register { Time }
 import ./sketch { Entry }
 
@@ -62,8 +62,8 @@ pub spec fn is_in_order(gaps: [Gap]) -> Bool {
 
 // Whether these ranks allow for each view in the window that's due, unless its node is named for
 // a gap that began by then, and for nothing but views in the window.
-pub spec fn is_accounted_for(views: [View], window: Window, ranks: [Int], gaps: [Gap]) -> Bool {
-  (every view in views {
+pub spec fn is_accounted_for(views: Views, window: Window, ranks: [Int], gaps: [Gap]) -> Bool {
+  (every view in views.list {
     mark = view.entry.mark
     not (window.start <= mark.seen < window.due)
       or (any gap in gaps { gap.node == view.node and gap.from <= mark.seen })
@@ -104,8 +104,8 @@ pub fn of(known: Knowledge, window: Window) -> Estimate {
     }
   }
 
-  claim every views: List<View> {
-    if known.is_true_to(views) and views.all(view => view.node < known.coverage.size) {
+  claim every views: Views {
+    if known.is_true_to(views) and views.list.all(view => view.node < known.coverage.size) {
       is_accounted_for(views, window, known.sketch.ranks_since(window.start), result.gaps)
     }
   }

@@ -18,6 +18,11 @@ pub data Bulletin { entries: List<Entry> = [], news: List<News> = [] }
 // A view that a node really had. Only claims use this, since no node keeps its views.
 pub data View { node: NodeId, entry: Entry }
 
+// Any number of views, even more than a program could hold.
+pub spec data Views { list: List<View> }
+
+pub spec fn Views.and_then(self, view: View) -> Views { Views { list: @list + [view] } }
+
 pub spec fn mentions(news: [News], node: NodeId, time: Time) -> Bool {
   any item in news { item.node == node and item.span.has(time) }
 }
@@ -27,15 +32,17 @@ pub spec fn Bulletin.is_honest_about(self, view: View) -> Bool {
 }
 
 // Whether one of these views outdoes `probe`, or is the same.
-pub spec fn is_real(probe: Entry, views: [View]) -> Bool {
-  any view in views {
-    view.entry.register == probe.register and view.entry.mark.outdoes(probe.mark)
+pub spec fn is_real(probe: Entry, views: Views) -> Bool {
+  any view in views.list {
+    view.entry.register == probe.register
+      and view.entry.mark.rank >= probe.mark.rank
+      and view.entry.mark.seen >= probe.mark.seen
   }
 }
 
 // Whether it leaves out none of these views that its news covers, and makes up no others.
-pub spec fn Bulletin.is_true_to(self, views: [View]) -> Bool {
-  (every view in views { @is_honest_about(view) })
+pub spec fn Bulletin.is_true_to(self, views: Views) -> Bool {
+  (every view in views.list { @is_honest_about(view) })
     and every entry in @entries { is_real(entry, views) }
 }
 
@@ -57,8 +64,8 @@ pub spec fn Knowledge.is_honest_about(self, view: View) -> Bool {
   not @covers(view.node, view.entry.mark.seen) or @sketch.reflects(view.entry)
 }
 
-pub spec fn Knowledge.is_true_to(self, views: [View]) -> Bool {
-  (every view in views { @is_honest_about(view) })
+pub spec fn Knowledge.is_true_to(self, views: Views) -> Bool {
+  (every view in views.list { @is_honest_about(view) })
     and every probe: Entry { not @sketch.reflects(probe) or is_real(probe, views) }
 }
 
@@ -110,7 +117,7 @@ pub fn Knowledge.merge(edit self, bulletin: Bulletin) {
     }
   }
 
-  claim every views: List<View> {
+  claim every views: Views {
     if (old self).is_true_to(views) and bulletin.is_true_to(views) { @is_true_to(views) }
   }
 
@@ -145,7 +152,7 @@ pub fn Knowledge.forget_before(edit self, start: Time) {
     if (old self).is_honest_about(view) { @is_honest_about(view) }
   }
 
-  claim every views: List<View> {
+  claim every views: Views {
     if (old self).is_true_to(views) { @is_true_to(views) }
   }
 
@@ -195,7 +202,7 @@ pub fn Knowledge.changes_for(self, peer_news: [News], oldest: Time) -> Bulletin 
 
   claim every entry in result.entries { @sketch.reflects(entry) }
 
-  claim every views: List<View> {
+  claim every views: Views {
     if @is_true_to(views) { result.is_true_to(views) }
   }
 

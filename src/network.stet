@@ -38,11 +38,21 @@ pub type Network {
   pub readonly totals: Totals = Totals {},
 }
 
+pub spec fn Network.carries(self, packet: Packet) -> Bool {
+  any sent in @in_flight.unordered() { sent.packet == packet }
+}
+
 pub fn Network.new(conditions: Conditions, take rng: random.Rng) -> Network {
+  claim every packet: Packet { not result.carries(packet) }
+
   Network { conditions, rng }
 }
 
 pub fn Network.send(edit self, from: NodeId, packet: Packet, now: Time) {
+  claim every other: Packet {
+    if @carries(other) { other == packet or (old self).carries(other) }
+  }
+
   @totals.sent += 1
   @totals.bytes += packet.bytes.size
   @totals.largest = max(@totals.largest, packet.bytes.size)
@@ -60,6 +70,11 @@ pub fn Network.send(edit self, from: NodeId, packet: Packet, now: Time) {
 
 // The next packet that has arrived by now. A split stops those that would arrive while it lasts.
 pub fn Network.next_arrival(edit self, now: Time) -> Packet? {
+  // No packet is changed or made up on the way.
+  claim every packet: Packet {
+    if result == packet or @carries(packet) { (old self).carries(packet) }
+  }
+
   while @in_flight.peek() is some(next) and next.arrives <= now {
     arrival = try @in_flight.pop(arrives_first)
     if not @is_split(arrival.from, arrival.packet.to, arrival.arrives) { return arrival.packet }

@@ -7,7 +7,7 @@ import random
 import ./coverage { Span }
 import ./estimate { Estimate, Millis }
 import ./estimator
-import ./knowledge { Bulletin, Knowledge, News, NodeCount, NodeId, View }
+import ./knowledge { Bulletin, Knowledge, News, NodeCount, NodeId, View, Views }
 import ./register { Time }
 import ./sketch { Entry, Precision }
 import ./transfer { Incoming, Outgoing }
@@ -85,10 +85,10 @@ pub spec fn Node.first_free_stamp(self, to: Int) -> Int {
 
 // Whether all that the node holds is true to these views, which are all that any node has had. Its
 // own news is about to cover the current millisecond, so it has to be holding its views from that.
-pub spec fn Node.is_true_to(self, views: [View]) -> Bool {
+pub spec fn Node.is_true_to(self, views: Views) -> Bool {
   @known.is_true_to(views)
     and (every entry in @pending { knowledge.is_real(entry, views) })
-    and (every view in views {
+    and (every view in views.list {
       view.node != @id or view.entry.mark.seen < @now or @pending.has(view.entry)
     })
     and every peer in @peers {
@@ -101,8 +101,11 @@ pub fn Node.new(id: NodeId, settings: Settings, now: Time) -> Node {
   require id < settings.nodes
   claim result.id == id and result.settings == settings
   claim result.started == now and result.now == now
-  claim every views: List<View> {
-    if views.all(view => view.node != id or view.entry.mark.seen < now) { result.is_true_to(views) }
+  claim every peer in result.peers { peer.incoming.received == 0 and peer.outgoing is none }
+  claim every views: Views {
+    if views.list.all(view => view.node != id or view.entry.mark.seen < now) {
+      result.is_true_to(views)
+    }
   }
 
   Node {
@@ -118,9 +121,11 @@ pub fn Node.new(id: NodeId, settings: Settings, now: Time) -> Node {
 
 pub fn Node.see(edit self, viewer: u64, now: Time) {
   spec view = View { node: old @id, entry: sketch.entry_for(viewer, now, old @settings.precision) }
-  claim every views: List<View> {
-    if (old self).is_true_to(views) { @is_true_to(views + [view]) }
+  claim every views: Views {
+    if (old self).is_true_to(views) { @is_true_to(views.and_then(view)) }
   }
+
+  claim @now == now and @peers == old @peers
 
   @advance(now)
   @pending.push(sketch.entry_for(viewer, now, @settings.precision))
@@ -129,6 +134,7 @@ pub fn Node.see(edit self, viewer: u64, now: Time) {
 // How many different viewers all the nodes had in the `length` before `now`.
 pub fn Node.estimate(edit self, length: Millis, now: Time) -> Estimate {
   claim fails == (length > old @settings.horizon)
+  claim @peers == old @peers and (succeeds or @now == old @now)
 
   // The count is the sketch's, over the window that was asked for.
   claim if succeeds {
@@ -153,15 +159,15 @@ pub fn Node.estimate(edit self, length: Millis, now: Time) -> Estimate {
     }
   }
 
-  claim every views: List<View> {
+  claim every views: Views {
     if (old self).is_true_to(views) { @is_true_to(views) }
   }
 
   // No view is silently left out of the ranks that are counted, and none is made up.
-  claim every views: List<View> {
+  claim every views: Views {
     if succeeds
         and (old self).is_true_to(views)
-        and views.all(view => view.node < @settings.nodes) {
+        and views.list.all(view => view.node < @settings.nodes) {
       estimate.is_accounted_for(views, window, @known.sketch.ranks_since(window.start), result.gaps)
     }
   }
@@ -171,12 +177,23 @@ pub fn Node.estimate(edit self, length: Millis, now: Time) -> Estimate {
   estimate.of(@known, estimate.recent(now, length, @settings.grace))
 }
 
+pub spec fn keeps_transfers(before: [Peer], after: [Peer]) -> Bool {
+  after.size == before.size and every id, peer in after {
+    peer.incoming == before[id].incoming
+      and (peer.outgoing is none or peer.outgoing == before[id].outgoing)
+  }
+}
+
 // One round of gossip. There's no packet if the node has no peers.
 pub fn Node.round(edit self, now: Time) -> Packet? {
   claim if result is some(packet) { packet.bytes.size <= old @settings.budget }
-  claim every views: List<View> {
+  claim every views: Views {
     if (old self).is_true_to(views) { @is_true_to(views) }
   }
+
+  // It only asks. It may drop an old bulletin, but it changes none.
+  claim if result is some(packet) { wire.decode_message(packet.bytes) is some(:ask(_)) }
+  claim @now == now and keeps_transfers(old @peers, @peers)
 
   @advance(now)
   @prune()
@@ -196,10 +213,18 @@ pub fn Node.round(edit self, now: Time) -> Packet? {
   Packet { to, bytes: wire.encode_ask(ask, @settings.budget) }
 }
 
-pub spec fn Node.can_trust(self, part: Part, views: [View]) -> Bool {
+pub spec fn Node.can_trust(self, part: Part, views: Views) -> Bool {
   part.sender >= @peers.size or any sent: Outgoing {
     sent.is_true_to(views) and @peers[part.sender].incoming.is_getting(sent, part)
   }
+}
+
+pub spec fn Node.is_sending(self, packet: Packet) -> Bool {
+  packet.to < @peers.size
+    and @peers[packet.to].outgoing is some(outgoing)
+    and if wire.decode_message(packet.bytes) is some(:part(part)) {
+      (part.sender, part.stamp) == (@id, outgoing.stamp) and part.is_from(outgoing.bytes)
+    }
 }
 
 // Returns the answer, if there is one.
@@ -208,12 +233,29 @@ pub fn Node.receive(edit self, bytes: [u8], now: Time) -> Packet? {
 
   // It stays true to the views, as long as a part is from a bulletin that is.
   spec arrived = wire.decode_message(bytes)
-  claim every views: List<View> {
+  claim every views: Views {
     if (old self).is_true_to(views)
         and (arrived is not some(:part(part)) or (old self).can_trust(part, views)) {
       @is_true_to(views)
     }
   }
+
+  // An answer is a part of the bulletin that's kept for that peer. Those for others are unchanged.
+  claim if succeeds and result is some(packet) { @is_sending(packet) }
+  claim every id, peer in @peers {
+    peer.outgoing == (old @peers)[id].outgoing
+      or (succeeds and result is some(packet) and packet.to == id)
+  }
+
+  // Only a part adds to what has arrived, and only to what has from its sender.
+  claim every id, peer in @peers {
+    peer.incoming == (old @peers)[id].incoming
+      or (arrived is some(:part(part))
+        and part.sender == id
+        and peer.incoming.follows((old @peers)[id].incoming, part))
+  }
+
+  claim @now == now
 
   @advance(now)
   message = wire.decode_message(bytes) else fail BadPacket.malformed
@@ -228,7 +270,8 @@ pub fn Node.receive(edit self, bytes: [u8], now: Time) -> Packet? {
 
 fn Node.advance(edit self, now: Time) {
   require now >= @now
-  claim every views: List<View> {
+  claim @now == now and @peers == old @peers
+  claim every views: Views {
     if (old self).is_true_to(views) { @is_true_to(views) }
   }
 
@@ -259,9 +302,11 @@ fn Node.prune(edit self) {
     }
   }
 
-  claim every views: List<View> {
+  claim every views: Views {
     if (old self).is_true_to(views) { @is_true_to(views) }
   }
+
+  claim @now == old @now and keeps_transfers(old @peers, @peers)
 
   oldest = @oldest()
   @known.forget_before(oldest)
@@ -286,7 +331,7 @@ fn Node.move_to_next_peer(edit self) {
 
 fn Node.answer(edit self, ask: Ask) -> Packet? {
   claim if succeeds and result is some(packet) { packet.bytes.size <= old @settings.budget }
-  claim every views: List<View> {
+  claim every views: Views {
     if (old self).is_true_to(views) { @is_true_to(views) }
   }
 
@@ -314,7 +359,7 @@ fn Node.part_of(self, outgoing: Outgoing, offset: Size, to: NodeId) -> Packet {
 
 // Only a whole bulletin is merged, since its news may depend on any of its entries.
 fn Node.accept(edit self, part: Part) {
-  claim every views: List<View> {
+  claim every views: Views {
     if (old self).is_true_to(views) and (old self).can_trust(part, views) { @is_true_to(views) }
   }
 

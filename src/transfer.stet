@@ -3,7 +3,7 @@
 // The receiver drives it: each ask says how much has arrived, and the answer is the next part. So a
 // lost packet is made up for by the next ask, and a repeated one is ignored. A bulletin is known by
 // the time at which it was made, which stays unique when its maker restarts.
-import ./knowledge { Bulletin, View }
+import ./knowledge { Bulletin, View, Views }
 import ./register { Time }
 import ./wire { Ask, Part }
 
@@ -11,7 +11,7 @@ import ./wire { Ask, Part }
 // transfer ends however quickly the sketch changes.
 pub data Outgoing { stamp: Time, bytes: List<u8> }
 
-pub spec fn Outgoing.is_true_to(self, views: [View]) -> Bool {
+pub spec fn Outgoing.is_true_to(self, views: Views) -> Bool {
   any bulletin: Bulletin {
     wire.encodes(@bytes, bulletin) and bulletin.is_true_to(views) and bulletin.is_before(@stamp)
   }
@@ -48,6 +48,13 @@ pub fn Incoming.new(started: Time) -> Incoming {
 // Whether the part is from this bulletin, as are those with its stamp that have arrived.
 pub spec fn Incoming.is_getting(self, sent: Outgoing, part: Part) -> Bool {
   part.is_from(sent.bytes) and (part.stamp != @stamp or @is_from(sent.bytes))
+}
+
+// Whether this is `before` with the part added.
+pub spec fn Incoming.follows(self, before: Incoming, part: Part) -> Bool {
+  @stamp == part.stamp and every sent: Outgoing {
+    if before.is_getting(sent, part) { @is_from(sent.bytes) }
+  }
 }
 
 pub type Progress = ignored | partial | complete(List<u8>)

@@ -89,6 +89,9 @@ pub fn encode_part(
 }
 
 pub fn decode_message(packet: [u8]) -> Message? {
+  claim never panics
+  claim terminates
+
   var input = cursor.new(packet)
   read_message(edit input) catch _ { none }
 }
@@ -114,6 +117,8 @@ pub fn encode_bulletin(bulletin: Bulletin) -> List<u8> {
 }
 
 pub fn decode_bulletin(bytes: [u8]) -> Bulletin? {
+  claim never panics
+  claim terminates
   claim every bulletin: Bulletin {
     if encodes(bytes, bulletin) { result == bulletin }
   }
