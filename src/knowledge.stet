@@ -168,9 +168,21 @@ pub fn Knowledge.news_since(self, start: Time) -> List<News> {
     }
   }
 
+  claim every node: NodeId {
+    every time: Time {
+      if time >= start and @covers(node, time) { mentions(result, node, time) }
+    }
+  }
+
   var news = List<News>()
   for node, covered in @coverage {
-    for span in covered.spans {
+    for done, span in covered.spans {
+      invariant every earlier in covered.spans[..done] {
+        every time: Time {
+          if time >= start and earlier.has(time) { node < 256 and mentions(news, node, time) }
+        }
+      }
+
       if span.until > start {
         news.push(News { node, span: Span { from: max(span.from, start), until: span.until } })
       }
@@ -192,6 +204,18 @@ pub fn Knowledge.bulletin_since(self, start: Time) -> Bulletin {
   Bulletin { entries: @sketch.entries_since(start), news: @news_since(start) }
 }
 
+pub spec fn Knowledge.knows_more(self, peer_news: [News], node: NodeId, time: Time) -> Bool {
+  @covers(node, time) and not mentions(peer_news, node, time)
+}
+
+pub spec fn Knowledge.knows_more_by(self, peer_news: [News], oldest: Time, latest: Time) -> Bool {
+  any node: NodeId {
+    any time: Time {
+      oldest <= time <= latest and @knows_more(peer_news, node, time)
+    }
+  }
+}
+
 // The changes for a peer that has this news: all that's known from the first moment at which this
 // node knows more. Times before `oldest` are ignored, since the peer may have pruned them.
 pub fn Knowledge.changes_for(self, peer_news: [News], oldest: Time) -> Bulletin {
@@ -209,6 +233,17 @@ pub fn Knowledge.changes_for(self, peer_news: [News], oldest: Time) -> Bulletin 
   claim every end: Time {
     if @is_before(end) { result.is_before(end) }
   }
+
+  // It has all the news that the peer lacks.
+  claim every node: NodeId {
+    every time: Time {
+      if time >= oldest and @knows_more(peer_news, node, time) { mentions(result.news, node, time) }
+    }
+  }
+
+  // And it has nothing from before the first of that, so a peer that's up to date gets nothing.
+  claim every entry in result.entries { @knows_more_by(peer_news, oldest, entry.mark.seen) }
+  claim every item in result.news { @knows_more_by(peer_news, oldest, item.span.from) }
 
   var peer = List.filled(@coverage.size, Coverage.new())
   add_news(edit peer, peer_news)

@@ -61,6 +61,11 @@ pub type Node {
   // Whatever it does, it forgets nothing that's inside the longest window.
   claim every method { @known.has_all_of(old @known, @now - @settings.horizon) }
 
+  // Its own news is never late, so it only names itself for a time before it started.
+  claim every time: Time {
+    if max(@started, @now - @settings.horizon) <= time < @now { @known.covers(@id, time) }
+  }
+
   // It takes no bulletin from before it started, and stamps its own with times from after that.
   claim @started <= @now
   claim every peer in @peers {
