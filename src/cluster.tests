@@ -20,15 +20,16 @@ data Sighting { node: NodeId, entry: Entry }
 const registers = 32
 const grace = 20
 
-// Every fault is over by 400 ms.
-fn plan_for(weather: Weather, faults: [Fault], horizon: Millis) -> Plan {
+fn span(from: Time, length: Length) -> Span { Span { from, until: from + length } }
+
+// Every fault is over by 400 ms after `start`.
+fn plan_for(weather: Weather, faults: [Fault], horizon: Millis, start: Time = 0) -> Plan {
   var splits = List<Split>(), crashes = List<Crash>()
   for fault in faults {
     match fault {
-      :crash(node, from, length) =>
-        crashes.push(Crash { node, during: Span { from, until: from + length } })
+      :crash(node, from, length) => crashes.push(Crash { node, during: span(start + from, length) })
       :split(a, b, from, length) =>
-        splits.push(Split { side: [a, b], during: Span { from, until: from + length } })
+        splits.push(Split { side: [a, b], during: span(start + from, length) })
     }
   }
 
@@ -128,6 +129,55 @@ test "after the faults, the nodes come to hold the same sketch" (
     central.merge(views.map(view => view.entry))
     expect sketches[0] == central
   }
+}
+
+// Each node's entries from `start` on. They prune at different moments, so older ones may differ.
+fn Cluster.entries_since(self, start: Time) -> List<List<Entry>> {
+  @nodes.filter_map(node => node?.known.sketch.entries_since(start))
+}
+
+fn central_entries_since(views: [Sighting], start: Time) -> List<Entry> {
+  var central = sketch.Sketch.new(5)
+  central.merge(views.map(view => view.entry))
+  central.entries_since(start)
+}
+
+// The nodes begin to prune just as the faults end, and the last window still has 250 ms of those.
+test "the nodes come to hold the same sketch while they prune it" (
+  weather: Weather,
+  faults: Faults,
+  seed: Int,
+) {
+  set_time_limit(120s)
+  var cluster = Cluster.new(plan_for(weather, faults, 1000, start: 600), random.stream(seed, 0))
+  var rng = random.stream(seed, 1), views = List<Sighting>()
+  while cluster.now < 1000 { busy_tick(edit cluster, edit rng, edit views) }
+  while cluster.now < 1750 { cluster.tick() }
+
+  held = cluster.entries_since(750)
+  expect held.size == 4 and held.all(other => other == held[0])
+  if faults.all(fault => fault is :split(_, _, _, _)) {
+    expect held[0] == central_entries_since(views, 750)
+  }
+
+  // Each has pruned in its latest round.
+  expect cluster.entries_since(0) == cluster.entries_since(750 - 3)
+}
+
+// A fault may outlast the longest window here, so a bulletin can be dropped when it's half sent.
+test "once the longest window has slid past the faults, each node has the central sketch" (
+  faults: Faults,
+  seed: Int,
+) {
+  set_time_limit(120s)
+  mild = Weather { loss: 10, repeats: 10, max_delay: 2, budget: 64 }
+  var cluster = Cluster.new(plan_for(mild, faults, 120), random.stream(seed, 0))
+  var rng = random.stream(seed, 1), views = List<Sighting>()
+  while cluster.now < 450 { busy_tick(edit cluster, edit rng, edit views) }
+  while cluster.now < 540 { cluster.tick() }
+
+  central = central_entries_since(views, 420)
+  expect cluster.entries_since(420) == List.filled(4, central)
 }
 
 fn named_by(edit cluster: Cluster, id: NodeId, length: Millis) -> List<Int> {

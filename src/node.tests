@@ -113,6 +113,30 @@ test "a restarted node ignores a bulletin from before the restart, and gets a ne
   expect nodes[1].estimate(50, 50).viewers.round() == 1.0
 }
 
+test "a half-sent bulletin that's older than the longest window is replaced" {
+  var nodes = cluster()
+  for viewer in 0..200 { nodes[0].see(u64(viewer), 5) }
+  gossip(edit nodes, [0, 1], 10, 14)
+  expect nodes[1].peers[0].incoming.received > 0 and nodes[1].known.sketch.entry_count() == 0
+
+  nodes[0].see(7, 1500)
+  gossip(edit nodes, [0, 1], 2000, 2005)
+  expect nodes[1].known.sketch == nodes[0].known.sketch
+  expect nodes[1].estimate(1000, 2005).viewers.round() == 1.0
+}
+
+test "a peer that has pruned more recently isn't sent the whole sketch again" {
+  var nodes = cluster()
+  nodes[0].see(7, 500)
+  gossip(edit nodes, [0, 1], 1100, 1110)
+  _ = nodes[1].round(1200)
+  ask = Ask { sender: 1, stamp: 1200, received: 0, news: nodes[1].known.news_since(0) }
+  _ = nodes[0].receive(wire.encode_ask(ask, 64), 1200)
+  sent = nodes[0].peers[1].outgoing else panic("it answers")
+  expect sent.stamp == 1200
+  expect wire.decode_bulletin(sent.bytes) is some(bulletin) and bulletin.entries.is_empty()
+}
+
 fn whole_bulletin(sender: NodeId, bulletin: Bulletin) -> List<u8> {
   wire.encode_part(sender, 10, wire.encode_bulletin(bulletin), 0, 64)
 }
