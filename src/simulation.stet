@@ -86,6 +86,13 @@ fn Simulation.show_views(edit self) {
 }
 
 fn Simulation.forget_old_viewers(edit self) {
+  // No viewer is dropped from the longest window, and none is added.
+  claim every viewer, seen in old @last_seen {
+    if seen >= @cluster.now - @scenario.plan.settings.horizon { @last_seen.get(viewer) == seen }
+  }
+
+  claim every viewer, seen in @last_seen { (old @last_seen).get(viewer) == seen }
+
   (now, horizon) = (@cluster.now, @scenario.plan.settings.horizon)
   if now % (horizon + 1) == 0 { @last_seen.retain((_, seen) => seen >= now - horizon) }
 }

@@ -38,6 +38,56 @@ test "the exact count is of the views in the window, when no viewer comes twice"
   expect simulation.next_report() is none
 }
 
+type Tiny = Int where 1 <= it <= 12
+
+// It reports every millisecond, so some reports come straight after old viewers were forgotten.
+fn brief_scenario(horizon: Tiny, audience: Int, seed: Int) -> Scenario {
+  Scenario {
+    plan: Plan { settings: Settings { ..settings, horizon }, interval: 10 },
+    seed,
+    duration: 40,
+    report_every: 1,
+    windows: List.filled_by(horizon, shorter => horizon - shorter),
+    views_per_second: 2500,
+    audience,
+  }
+}
+
+test "every window is counted as a list of all the views would be" (
+  horizon: Tiny,
+  audience: Tiny,
+  is_vast: Bool,
+  seed: Int,
+) {
+  scenario = brief_scenario(horizon, if is_vast { 1_000_000_000_000 } else { audience }, seed)
+  var simulation = Simulation.new(scenario), views = List<(u64, Time)>()
+
+  // This draws what the simulation does: a node, and then a viewer.
+  var rng = random.stream(seed, 1)
+  while simulation.next_report() is some(report) {
+    while views.size < simulation.views {
+      _ = rng.choice([0, 1, 2])
+      views.push((u64(rng.below(scenario.audience)), report.at - 1))
+    }
+
+    for window in report.windows {
+      viewers = views.filter(view => view.1 >= report.at - window.length).map(view => view.0)
+      expect window.exact == Set.of(viewers).size
+
+      var central = Sketch.new(8)
+      central.merge(viewers.map(viewer => sketch.entry_for(viewer, 0, 8)))
+      expect window.central == estimator.count_distinct(central.ranks_since(0))
+    }
+  }
+}
+
+test "old viewers are forgotten" {
+  var simulation = Simulation.new(brief_scenario(5, 1_000_000_000_000, 1))
+  while simulation.next_report() is some(report) {
+    expect simulation.last_seen.all((_, seen) => seen >= report.at - 10)
+  }
+}
+
 test "a small audience is counted once, however often it comes back" {
   conditions = Conditions { repeats: 100, max_delay: 5 }
   scenario = Scenario { ..scenario_for(Plan { settings, interval: 10, conditions }), audience: 4 }
