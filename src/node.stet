@@ -136,6 +136,21 @@ pub fn Node.see(edit self, viewer: u64, now: Time) {
   @pending.push(sketch.entry_for(viewer, now, @settings.precision))
 }
 
+fn after_seeing(node: Node, viewer: u64, now: Time) -> Node {
+  var after = copy node
+  after.see(viewer, now)
+  after
+}
+
+// A node keeps nothing of a viewer but a register and a rank, so no packet can say any more.
+pub proof fn only_the_pattern_is_kept(node: Node, a: u64, b: u64, now: Time) {
+  require sketch.entry_for(a, now, node.settings.precision)
+    == sketch.entry_for(b, now, node.settings.precision)
+  claim if after_seeing(node, a, now) returns first {
+    if after_seeing(node, b, now) returns second { identical(first, second) }
+  }
+}
+
 // How many different viewers all the nodes had in the `length` before `now`.
 pub fn Node.estimate(edit self, length: Millis, now: Time) -> Estimate {
   claim fails == (length > old @settings.horizon)
