@@ -199,6 +199,22 @@ test "each side of a split names the other until it heals" {
   }
 }
 
+test "a crash loses what hadn't been passed on, and every node names the hole" {
+  calm = Weather { loss: 0, repeats: 0, max_delay: 1, budget: 200 }
+  var cluster = Cluster.new(plan_for(calm, [:crash(2, 100, 50)], 1000), random.new(1))
+  while cluster.now < 200 {
+    expect cluster.live_nodes().has(2) == not (100 <= cluster.now < 150)
+    if cluster.now is 50 | 99 | 150 { cluster.see(2, u64(cluster.now)) }
+    cluster.tick()
+  }
+
+  for id in 0..4 {
+    answer = cluster.estimate(id, 1000) else panic("it's live")
+    expect answer.viewers.round() == 2.0
+    expect answer.gaps is [Gap { node: 2, from, until: some(150) }] and 90 <= from <= 99
+  }
+}
+
 test "news keeps moving when the sketch changes faster than the budget can carry" {
   tight = Weather { loss: 0, repeats: 0, max_delay: 1, budget: 64 }
   plan = plan_for(tight, [], 1000)

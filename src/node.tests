@@ -141,6 +141,10 @@ fn whole_bulletin(sender: NodeId, bulletin: Bulletin) -> List<u8> {
   wire.encode_part(sender, 10, wire.encode_bulletin(bulletin), 0, 64)
 }
 
+fn ask_with(sender: NodeId, known: Bulletin) -> List<u8> {
+  wire.encode_ask(Ask { sender, stamp: 0, received: 0, news: known.news }, 64)
+}
+
 fn one_entry(register: Size, seen: Time) -> Bulletin {
   Bulletin { entries: [Entry { register, mark: Mark { rank: 1, seen } }] }
 }
@@ -154,6 +158,9 @@ test "a packet that no peer could have sent changes no answer" {
     (wire.encode_part(1, 10, [9], 0, 64), BadPacket.malformed),
     (List<u8>(), BadPacket.malformed),
     (wire.encode_part(1, 21, [0, 0], 0, 64), BadPacket.from_the_future),
+    (ask_with(3, one_span(1, 10)), BadPacket.unknown_node),
+    (ask_with(1, one_span(3, 10)), BadPacket.unknown_node),
+    (ask_with(1, one_span(1, 21)), BadPacket.from_the_future),
     (whole_bulletin(3, one_entry(0, 0)), BadPacket.unknown_node),
     (whole_bulletin(0, one_entry(0, 0)), BadPacket.unknown_node),
     (whole_bulletin(1, one_span(3, 10)), BadPacket.unknown_node),

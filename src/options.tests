@@ -1,0 +1,41 @@
+test "each option reaches the scenario, and the longest window is the one that's supported" {
+  options = Options {
+    nodes: 3,
+    duration: 9s,
+    every: 2s,
+    window: [4s, 7s, 5s],
+    rate: 11,
+    audience: 12,
+    precision: 6,
+    budget: 77,
+    interval: 13ms,
+    grace: 14ms,
+    loss: 15,
+    repeats: 16,
+    delay: 17ms,
+    split: [Outage { nodes: [0, 2], during: Span { from: 18, until: 19 } }],
+    crash: [Outage { nodes: [1], during: Span { from: 20, until: 21 } }],
+    calm: false,
+    seed: 22,
+  }
+
+  expect options.scenario() == Scenario {
+    plan: Plan {
+      settings: Settings { nodes: 3, precision: 6, horizon: 7000, grace: 14, budget: 77 },
+      interval: 13,
+      conditions: Conditions {
+        loss: 15,
+        repeats: 16,
+        max_delay: 17,
+        splits: [Split { side: [0, 2], during: Span { from: 18, until: 19 } }],
+      },
+      crashes: [Crash { node: 1, during: Span { from: 20, until: 21 } }],
+    },
+    seed: 22,
+    duration: 9000,
+    report_every: 2000,
+    windows: [4000, 7000, 5000],
+    views_per_second: 11,
+    audience: 12,
+  }
+}
