@@ -126,8 +126,6 @@ fn gaps_in(known: Knowledge, window: Window) -> List<Gap> {
 
   var gaps = List<Gap>()
   for node, covered in known.coverage {
-    invariant every gap in gaps { gap.node < node }
-
     from = covered.first_missing(window.start)
     if from < window.due {
       gaps.push(Gap { node, from, until: covered.next_start(from) })

@@ -1,6 +1,6 @@
 // All that has happened in a cluster, which only proofs keep, and what it means for a node or a
 // packet to agree with that.
-import ./knowledge { Bulletin, NodeId, View, Views }
+import ./knowledge { NodeId, View, Views }
 import ./node { Node, Packet }
 import ./register { Time }
 import ./transfer { Outgoing }
@@ -54,26 +54,9 @@ pub spec fn made_for(node: Node, to: NodeId) -> List<Made> {
   [Made { from: node.id, to, bulletin }]
 }
 
-// A view that's later than a bulletin's news can't make it untrue.
-pub proof fn bulletin_stays_true(sent: Outgoing, views: Views, view: View) {
-  require sent.is_true_to(views) and sent.stamp <= view.entry.mark.seen
-  claim sent.is_true_to(views.and_then(view))
-
-  prove every bulletin: Bulletin {
-    if bulletin.is_true_to(views) and bulletin.is_before(sent.stamp) {
-      bulletin.is_true_to(views.and_then(view))
-    }
-  }
-}
-
-// Nor can a view that another node has now make this one untrue.
+// A view that another node has now can't make this one untrue, since all its news, and that in its
+// bulletins, is of earlier times.
 pub proof fn node_stays_true(node: Node, views: Views, view: View) {
   require node.is_true_to(views) and node.id != view.node and node.now <= view.entry.mark.seen
   claim node.is_true_to(views.and_then(view))
-
-  prove every peer in node.peers {
-    if peer.outgoing is some(sent) { sent.is_true_to(views.and_then(view)) }
-  } by {
-    if peer.outgoing is some(sent) { bulletin_stays_true(sent, views, view) }
-  }
 }

@@ -70,6 +70,8 @@ pub proof fn same_reflections_are_equal(a: Register, b: Register) {
 
   // Each mark is outdone by one of the other's, which can only be itself.
   prove every mark in a.marks { a.reflects(mark) and b.marks.has(mark) }
+
+  // The same goes the other way around.
   prove every mark in b.marks { b.reflects(mark) and a.marks.has(mark) }
 
   // And both are in order of rank.

@@ -158,7 +158,6 @@ fn put_entries(edit out: List<u8>, entries: [Entry], base: Time) {
 
   var register = 0
   for done, entry in entries {
-    invariant register >= 0
     invariant if fits(entries[done..], register, base) { fits(entries, 0, base) }
     invariant out + entries_bytes(entries[done..], register, base)
       == old out + entries_bytes(entries, 0, base)
