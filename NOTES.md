@@ -7,6 +7,10 @@ SPEC.md leaves these open. Each has the answer that the program gives today.
   name every other node in every estimate. An estimate may miss the last moments of its window
   without naming anybody. That grace is a setting, and is never more than a tenth of the window.
   So a window that's too short for the gossip to keep up with names every other node.
+- **How close is "close" in rule 6?** There's no fixed bound. An estimate that names nobody has the
+  sketch's own error, and may also lack the views from the grace. With steady traffic those are at
+  most about a tenth of the window's, but with a handful of viewers they can be far more:
+  `--rate 1 --window 5s --every 1s` has estimates that are 33% off and name nobody.
 - **What does a restart keep?** Nothing. The node gets its sketch back from its peers, and the views
   that it hadn't passed on are gone. So it's named, even by itself, until the window has slid past
   the hole, however fresh its latest news is.

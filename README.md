@@ -54,29 +54,60 @@ name those nodes. Raise `--budget` or lower `--interval` to catch up.
   makes a *bulletin* of all that it knows from the first moment at which it knows more. The node
   fetches that a packet at a time, and merges it once it's whole.
 - **The simulation** (network, cluster, simulation) and **the command** (options, report, main).
+- **Only proofs use** history, which lists every view and bulletin, and proofs/wire.
 
 ## What's proved
+**The sketch**
 - Merging the same entries into a sketch in any order, any number of times and in any batches gives
   an identical sketch.
 - Discarding an entry that another outdoes never changes a window's ranks, from which its count is
-  worked out. Nor does forgetting the entries from before the window. A node's pruning only forgets
-  what's older than its longest window, and it refuses just the windows that are longer.
-- An estimate names each node whose news, as this node has it, doesn't cover the window up to the
-  grace, and no other.
-- If every view that the news covers is in the sketch, then making a bulletin, merging such a
-  bulletin and pruning all keep it so, and an estimate leaves out no view from before the grace
-  without naming its node. That a node records its own views, and that a bulletin arrives as it was
-  made, are only tested.
+  worked out. Nor does forgetting the entries from before the window. Whatever a running node does,
+  it forgets nothing inside its longest window, and it refuses just the windows that are longer.
+
+**An estimate**
+- Its count is worked out from the node's ranks over the window that was asked for.
+- It names each node whose news, as this node has it, doesn't cover the window up to the grace, and
+  no other. It names each once, with the exact start and end of the first stretch that's missing. A
+  node only names itself for a time before it started.
+- In every run of the cluster, whatever is lost, repeated, delayed, split or restarted, those ranks
+  allow for each view in the window from before the grace, unless its node is named for a gap that
+  began by then. And no rank is higher than that of a real view since the window began, so gossip
+  never inflates one.
+
+**Gossip**
 - No packet that a node sends is larger than the budget.
+- A node keeps nothing of a viewer but a register, a rank and a time. Two viewers with the same ones
+  leave it in the same state, so no packet can tell them apart.
+- Parts and bulletins read back as they were written. So does an ask, though the end of its news may
+  be left out. No bytes can make decoding panic.
+- Two bulletins for one peer never share a stamp, even across a restart, so they're never spliced.
+  A node takes no bulletin from before it started.
+- The changes for a peer have all the news that it says it lacks, from the time given on, with the
+  entries that back that news, and nothing from before the first of it.
+
+**The exact counts**
+- Forgetting old viewers drops none from the longest window.
+
+### Where the proofs stop
+- They end at the ranks. Turning a viewer into a register and a rank, and ranks into a count, are
+  only tested.
+- They don't say that news ever arrives. Nodes that ignored each other, and so always named each
+  other, would meet them.
+- The proofs about the whole cluster rest on the simulation's world: one clock, packets that aren't
+  changed or forged, and a restart that takes at least a millisecond.
+- Apart from decoding, they cover the calls that return, and don't rule out a panic.
 
 ## What's only tested
-- On generated runs with losses, repeats, delays, splits and crashes, no node's ranks are above
-  those of the real views, or below those of the views that it vouches for.
-- After those faults the nodes hold identical sketches, and without a crash it's the central one.
-- The counts are as close as HyperLogLog's standard error says, and those that name nobody stay close.
-- Packets read back as they were written, are never spliced from two bulletins, and are the same for
-  two viewers with the same bit pattern.
-- The simulation, the exact counts, the options and the printed report.
+- After generated losses, repeats, delays, splits and crashes, the nodes hold identical sketches,
+  also while they prune. It's the central sketch if there was no crash, or once the longest window
+  has slid past the faults.
+- A node asks for what it lacks, and isn't sent its whole sketch again once it's up to date.
+- The counts are as close as HyperLogLog's standard error says, and at the rates that are tested,
+  those that name nobody stay close. NOTES.md has a case where they don't.
+- The exact and central counts agree with a list of every view, for each window at each millisecond.
+- That the simulated faults happen as planned, the options, and the printed report.
 
+## What's checked as it runs
 Each packet is checked as it arrives, and refused if it's malformed, names a node or a register that
-isn't there, or is dated in the future. Nodes trust each other apart from that.
+isn't there, or is dated in the future. Nodes trust each other apart from that. The simulation
+panics if a node refuses a peer's packet, or if a node's clock goes backward.

@@ -208,6 +208,7 @@ pub spec fn Knowledge.knows_more(self, peer_news: [News], node: NodeId, time: Ti
   @covers(node, time) and not mentions(peer_news, node, time)
 }
 
+// Whether it has news that the peer lacks of some time from `oldest` to `latest`, inclusive.
 pub spec fn Knowledge.knows_more_by(self, peer_news: [News], oldest: Time, latest: Time) -> Bool {
   any node: NodeId {
     any time: Time {

@@ -197,6 +197,7 @@ pub fn Node.estimate(edit self, length: Millis, now: Time) -> Estimate {
   estimate.of(@known, estimate.recent(now, length, @settings.grace))
 }
 
+// Whether nothing has changed, except that some bulletins for peers may have been dropped.
 pub spec fn keeps_transfers(before: [Peer], after: [Peer]) -> Bool {
   after.size == before.size and every id, peer in after {
     peer.incoming == before[id].incoming
@@ -233,12 +234,15 @@ pub fn Node.round(edit self, now: Time) -> Packet? {
   Packet { to, bytes: wire.encode_ask(ask, @settings.budget) }
 }
 
+// Whether the part, and any that it follows, are from one bulletin that's true to the views. A part
+// from an unknown node does no harm, since it's refused.
 pub spec fn Node.can_trust(self, part: Part, views: Views) -> Bool {
   part.sender >= @peers.size or any sent: Outgoing {
     sent.is_true_to(views) and @peers[part.sender].incoming.is_getting(sent, part)
   }
 }
 
+// Whether the node keeps a bulletin for the packet's receiver, and any part in it is from that.
 pub spec fn Node.is_sending(self, packet: Packet) -> Bool {
   packet.to < @peers.size
     and @peers[packet.to].outgoing is some(outgoing)

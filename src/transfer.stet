@@ -3,7 +3,7 @@
 // The receiver drives it: each ask says how much has arrived, and the answer is the next part. So a
 // lost packet is made up for by the next ask, and a repeated one is ignored. A bulletin is known by
 // the time at which it was made, which stays unique when its maker restarts.
-import ./knowledge { Bulletin, View, Views }
+import ./knowledge { Bulletin, Views }
 import ./register { Time }
 import ./wire { Ask, Part }
 
@@ -11,6 +11,7 @@ import ./wire { Ask, Part }
 // transfer ends however quickly the sketch changes.
 pub data Outgoing { stamp: Time, bytes: List<u8> }
 
+// Whether it's a bulletin that's true to the views, with no news from after it was made.
 pub spec fn Outgoing.is_true_to(self, views: Views) -> Bool {
   any bulletin: Bulletin {
     wire.encodes(@bytes, bulletin) and bulletin.is_true_to(views) and bulletin.is_before(@stamp)

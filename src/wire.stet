@@ -96,6 +96,7 @@ pub fn decode_message(packet: [u8]) -> Message? {
   read_message(edit input) catch _ { none }
 }
 
+// Whether these bytes stand for this bulletin. proofs/wire.stet has the pieces.
 pub spec fn encodes(bytes: [u8], bulletin: Bulletin) -> Bool {
   opaque
 
