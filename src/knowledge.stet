@@ -148,6 +148,10 @@ pub fn Knowledge.forget_before(edit self, start: Time) {
     if @sketch.reflects(probe) { (old @sketch).reflects(probe) }
   }
 
+  claim every probe: Entry {
+    if probe.mark.seen >= start { @sketch.reflects(probe) == (old @sketch).reflects(probe) }
+  }
+
   claim every view: View {
     if (old self).is_honest_about(view) { @is_honest_about(view) }
   }
@@ -173,6 +177,8 @@ pub fn Knowledge.news_since(self, start: Time) -> List<News> {
       if time >= start and @covers(node, time) { mentions(result, node, time) }
     }
   }
+
+  claim every item in result { @covers(item.node, item.span.until - 1) }
 
   var news = List<News>()
   for node, covered in @coverage {
