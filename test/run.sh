@@ -2,7 +2,8 @@
 # Runs the built program at full size, and checks its summary.
 set -e
 
-# Prints a column of the summary's row with this title: 1 is the count, and 3 the worst error.
+# Prints a column of the summary's row with this title: 1 is the count, 2 the mean error and 3 the
+# worst error.
 summary() { sed -n "s/^  $1  *//p" out | tr -d ',%' | awk "{ print \$$2 }"; }
 largest_packet() { sed -n 's/.*the largest had \(.*\)\./\1/p' out | tr -d ,; }
 check() { awk "BEGIN { exit !($1) }" || { echo "failed: $1"; cat out; exit 1; }; }
@@ -22,6 +23,17 @@ check "$(summary 'that name a node' 1) == 0 && $(summary 'that name nobody' 3) <
 # If nothing gets through, no estimate claims to be complete.
 "$PROGRAM" --calm --loss 100 > out
 check "$(summary 'that name nobody' 1) == 0"
+
+# A slow or lossy network makes the news late, but it still gets around. A node that heard nothing
+# would be 93% off.
+"$PROGRAM" --calm --nodes 16 --window 1m --loss 0 --delay 500ms > out
+check "$(summary 'that name a node' 2) < 30"
+"$PROGRAM" --calm --nodes 16 --window 1m --loss 50 > out
+check "$(summary 'that name a node' 2) < 45"
+
+# A lower interval helps the news to keep up, even when it's far below a round trip.
+"$PROGRAM" --calm --nodes 32 --interval 10ms --duration 40s --every 10s --window 20s > out
+check "$(summary 'that name a node' 1) == 0"
 
 # The most nodes, whose news doesn't all fit in an ask.
 "$PROGRAM" --calm --nodes 256 --precision 4 --budget 600 --duration 40s --every 40s --window 40s \
