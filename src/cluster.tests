@@ -180,6 +180,37 @@ test "once the longest window has slid past the faults, each node has the centra
   expect cluster.entries_since(420) == List.filled(4, central)
 }
 
+type Crowd = Int where 2 <= it <= 48
+type HeavyLoss = Int where 0 <= it <= 70
+
+// A sketch takes about seven packets here, and each of those takes a round trip and enough asks for
+// one to be answered. News doubles its reach with each transfer, so a few of them are enough.
+test "however slow or lossy the network, a crowd agrees in the time for twenty transfers" (
+  nodes: Crowd,
+  loss: HeavyLoss,
+  max_delay: Delay,
+  seed: Int,
+) {
+  set_time_limit(120s)
+  deadline = 20 * 7 * (max_delay + 1 + 10_000 / ((100 - loss) * (100 - loss)))
+  plan = Plan {
+    settings: Settings { nodes, precision: 9, horizon: deadline, grace, budget: 200 },
+    interval: 1,
+    conditions: Conditions { loss, repeats: 5, max_delay },
+  }
+
+  var cluster = Cluster.new(plan, random.new(seed)), central = sketch.Sketch.new(9)
+  for viewer in 0..500 * nodes {
+    cluster.see(viewer % nodes, u64(viewer))
+    central.merge([sketch.entry_for(u64(viewer), 0, 9)])
+  }
+
+  while not cluster.nodes.all(node => node?.known.sketch == central) {
+    expect cluster.now < deadline
+    for _ in 0..10 { cluster.tick() }
+  }
+}
+
 fn named_by(edit cluster: Cluster, id: NodeId, length: Millis) -> List<Int> {
   answer = cluster.estimate(id, length) else panic("it's down")
   answer.gaps.map(gap => Int(gap.node))
