@@ -1,8 +1,7 @@
 // The rules that each node follows. A node is given the time, views and packets, and returns the
 // packets to send. It saves nothing, so a restart is just a new Node.
 //
-// In each round it asks one peer for what it lacks. It stays with that peer until it has a whole
-// bulletin or runs out of patience, and then moves to the next.
+// In each round it asks one peer for what it lacks, and turns.stet says which.
 import random
 import ./coverage { Span }
 import ./estimate { Estimate, Millis }
@@ -11,6 +10,7 @@ import ./knowledge { Bulletin, Knowledge, News, NodeCount, NodeId, View, Views }
 import ./register { Time }
 import ./sketch { Entry, Precision }
 import ./transfer { Incoming, Outgoing }
+import ./turns { Turns }
 import ./wire { Ask, Budget, Part }
 
 // All the nodes have the same settings.
@@ -27,9 +27,6 @@ pub data Packet { to: NodeId, bytes: List<u8> }
 pub type WindowTooLong {}
 pub type BadPacket = malformed | unknown_node | unknown_register | from_the_future
 
-// How many asks in a row a peer may leave unanswered.
-const patience = 3
-
 pub data Peer { incoming: Incoming, outgoing: Outgoing? = none }
 
 pub type Node {
@@ -42,10 +39,7 @@ pub type Node {
   // cover them, since an entry that no news covers might never be asked for.
   pending: List<Entry> = [],
   pub readonly peers: List<Peer>,
-  // The peers that have yet to be asked, from a shuffled list of them all. The last is being asked.
-  to_ask: List<NodeId> = [],
-  unanswered: Size = 0,
-  rng: random.Rng,
+  turns: Turns,
 }
   claim @id < @settings.nodes and @peers.size == @settings.nodes
   claim @known.coverage.size == @settings.nodes
@@ -120,7 +114,7 @@ pub fn Node.new(id: NodeId, settings: Settings, now: Time) -> Node {
     now,
     known: Knowledge.new(settings.nodes, settings.precision),
     peers: List.filled(settings.nodes, Peer { incoming: Incoming.new(now) }),
-    rng: random.stream(now, id),
+    turns: Turns.new(id, settings.nodes, random.stream(now, id)),
   }
 }
 
@@ -218,11 +212,7 @@ pub fn Node.round(edit self, now: Time) -> Packet? {
 
   @advance(now)
   @prune()
-  if @unanswered >= patience { @move_to_next_peer() }
-  if @to_ask.is_empty() { @shuffle_peers() }
-  to = try @to_ask.last()
-  @unanswered += 1
-
+  to = try @turns.next()
   incoming = @peers[to].incoming
   ask = Ask {
     sender: @id,
@@ -339,20 +329,6 @@ fn Node.prune(edit self) {
   }
 }
 
-fn Node.shuffle_peers(edit self) {
-  for peer in 0..@settings.nodes {
-    if peer != @id { @to_ask.push(peer) }
-  }
-
-  @rng.shuffle(edit @to_ask)
-}
-
-// An unfinished transfer is kept, and resumes on that peer's next turn.
-fn Node.move_to_next_peer(edit self) {
-  _ = @to_ask.pop()
-  @unanswered = 0
-}
-
 fn Node.answer(edit self, ask: Ask) -> Packet? {
   claim if succeeds and result is some(packet) { packet.bytes.size <= old @settings.budget }
   claim every views: Views {
@@ -388,12 +364,11 @@ fn Node.accept(edit self, part: Part) {
   }
 
   @check_header(part.sender, part.stamp)
-  is_being_asked = @to_ask.last() == part.sender
   match @peers[part.sender].incoming.accept(part) {
     :ignored => {}
-    :partial => if is_being_asked { @unanswered = 0 }
+    :partial => @turns.got_part(part.sender)
     :complete(bytes) => {
-      if is_being_asked { @move_to_next_peer() }
+      @turns.got_bulletin(part.sender)
       bulletin = wire.decode_bulletin(bytes) else fail BadPacket.malformed
       @check_news(bulletin.news)
       @check_entries(bulletin.entries)

@@ -1,0 +1,64 @@
+// Which peer a node asks in each round.
+//
+// Half a bulletin is of no use, so a node finishes those that have begun to arrive before it tries
+// another peer. Several can be under way at once if the answers take longer than a turn.
+import random
+import ./knowledge { NodeCount, NodeId }
+
+// How many asks a peer gets at the start of its turn.
+const first_asks = 3
+
+pub type Turns {
+  own_id: NodeId,
+  // The peers that have yet to have a turn, from a shuffled list of them all.
+  waiting: List<NodeId> = [],
+  // How many more asks each node may leave unanswered.
+  asks_left: List<Size>,
+  // How many asks a part earns its sender. Nodes aren't told how slow or lossy the network is, so
+  // this doubles when it turns out to be too few, and creeps back down as bulletins get through.
+  patience: Size = first_asks,
+  // Whether a part has arrived since the last whole bulletin, in this turn.
+  is_midway: Bool = false,
+  rng: random.Rng,
+}
+
+pub fn Turns.new(own_id: NodeId, nodes: NodeCount, take rng: random.Rng) -> Turns {
+  Turns { own_id, asks_left: List.filled(nodes, 0), rng }
+}
+
+// The peer for this round's ask, or none if there are no peers.
+pub fn Turns.next(edit self) -> NodeId? {
+  if @asks_left.all(left => left == 0) { @begin_turn() }
+  peer = @asks_left.find_max_by(left => left) else panic("there's a node")
+  if @asks_left[peer] == 0 { return none }
+  @asks_left[peer] -= 1
+  peer
+}
+
+// This counts even if the peer's turn is over, since the answer may just have been slow.
+pub fn Turns.got_part(edit self, peer: NodeId) {
+  @asks_left[peer] = @patience
+  @is_midway = true
+}
+
+pub fn Turns.got_bulletin(edit self, peer: NodeId) {
+  @asks_left[peer] = 0
+  @is_midway = false
+  @patience = max(@patience - 1, first_asks)
+}
+
+// An unfinished transfer is kept, and resumes on that peer's next turn.
+fn Turns.begin_turn(edit self) {
+  if @is_midway { @patience *= 2 }
+  @is_midway = false
+  if @waiting.is_empty() { @shuffle_peers() }
+  if @waiting.pop() is some(peer) { @asks_left[peer] = first_asks }
+}
+
+fn Turns.shuffle_peers(edit self) {
+  for peer in 0..@asks_left.size {
+    if peer != @own_id { @waiting.push(peer) }
+  }
+
+  @rng.shuffle(edit @waiting)
+}
