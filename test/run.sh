@@ -40,6 +40,10 @@ check "$(summary 'that name a node' 1) == 0"
   --grace 4s --interval 50ms --delay 10ms > out
 check "$(summary 'that name nobody' 1) == 256 && $(largest_packet) == 600"
 
+# Light traffic fits the smallest budget, even if the news of every node doesn't fit in an ask.
+"$PROGRAM" --calm --nodes 12 --budget 64 --rate 5 --window 1m > out
+check "$(summary 'that name nobody' 1) > 60"
+
 # The largest sketch.
 "$PROGRAM" --calm --precision 16 --budget 60000 --duration 30s --window 30s --rate 10000 > out
 check "$(summary 'that name nobody' 1) == 5 && $(summary 'that name nobody' 3) < 3"
