@@ -3,6 +3,7 @@ import ./estimate { Gap }
 import ./estimator { count_distinct }
 import ./network { Split }
 import ./sketch { Entry }
+import ./wire
 
 type SmallId = Int where 0 <= it < 4
 type Early = Int where 0 <= it < 250
@@ -208,6 +209,39 @@ test "however slow or lossy the network, a crowd agrees in the time for twenty t
   while not cluster.nodes.all(node => node?.known.sketch == central) {
     expect cluster.now < deadline
     for _ in 0..10 { cluster.tick() }
+  }
+}
+
+type Live = Int where 2 <= it <= 32
+
+// All the views are in the first millisecond. A few more nodes are down throughout, so that there's
+// always old news that can't be had.
+test "whatever the budget, nodes that have every view aren't sent one again" (
+  live: Live,
+  down: SmallId,
+  budget: Budget,
+  seed: Int,
+) {
+  set_time_limit(120s)
+  plan = Plan {
+    settings: Settings { nodes: live + down, precision: 5, horizon: 10_000, grace, budget },
+    interval: 3,
+    crashes: List.filled_by(down, at => Crash {
+      node: live + at,
+      during: Span { from: 0, until: 10_000 },
+    }),
+  }
+
+  var cluster = Cluster.new(plan, random.new(seed))
+  for id in 0..live { cluster.see(id, u64(id)) }
+  while cluster.now < 400 { cluster.tick() }
+
+  for node in cluster.nodes.filter_map(slot => slot) {
+    expect node.known.coverage[..live].all(covered => covered.first_missing(0) > 0)
+    for sent in node.peers.filter_map(peer => peer.outgoing) {
+      bulletin = wire.decode_bulletin(sent.bytes) else panic("it reads back")
+      expect sent.stamp < 300 or bulletin.entries.is_empty()
+    }
   }
 }
 
