@@ -62,12 +62,37 @@ pub fn Coverage.first_missing(self, start: Time) -> Time {
   span.until
 }
 
-// When the news resumes after `time`, if it does.
-pub fn Coverage.next_start(self, time: Time) -> Time? {
-  claim if result is some(start) { start > time and @has(start) }
-  claim every later: Time {
-    if not @has(time) and later > time and @has(later) { result is some(start) and start <= later }
+// The first time at or after `start` that is covered, if there is one.
+pub fn Coverage.first_covered(self, start: Time) -> Time? {
+  claim if result is some(first) { first >= start and @has(first) }
+  claim every time: Time {
+    if time >= start and @has(time) { result is some(first) and first <= time }
   }
 
-  @spans.first_where(span => span.from > time)?.from
+  span = try @spans.first_where(kept => kept.until > start)
+  max(span.from, start)
+}
+
+// The stretches of `within` that aren't covered.
+pub fn Coverage.holes(self, within: Span) -> List<Span> {
+  claim every hole in result {
+    every time: Time {
+      if hole.has(time) { within.has(time) and not @has(time) }
+    }
+  }
+
+  claim every time: Time {
+    if within.has(time) and not @has(time) {
+      any hole in result { hole.has(time) }
+    }
+  }
+
+  var holes = List<Span>(), from = @first_missing(within.from)
+  while from < within.until {
+    until = min(@first_covered(from) else within.until, within.until)
+    holes.push(Span { from, until })
+    from = @first_missing(until)
+  }
+
+  holes
 }

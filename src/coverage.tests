@@ -15,8 +15,8 @@ test "spans that touch are joined" {
 
 test "a hole of one millisecond stays" {
   coverage = coverage_of([span(6, 9), span(0, 5)])
-  expect coverage.first_missing(0) == 5 and coverage.next_start(5) == 6
-  expect coverage.first_missing(6) == 9 and coverage.next_start(9) is none
+  expect coverage.first_missing(0) == 5 and coverage.first_covered(5) == 6
+  expect coverage.first_missing(6) == 9 and coverage.first_covered(9) is none
 }
 
 test "it agrees with a check of every span" (spans: List<SmallSpan>, cutoff: u8) {
@@ -26,5 +26,7 @@ test "it agrees with a check of every span" (spans: List<SmallSpan>, cutoff: u8)
   for time in 0..=12 {
     is_covered = time >= start and spans.any(added => added.from <= time < added.until)
     expect (coverage.first_missing(time) > time) == is_covered
+    expect coverage.holes(span(1, 11)).any(hole => hole.has(time))
+      == (1 <= time < 11 and not is_covered)
   }
 }

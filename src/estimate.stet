@@ -128,7 +128,7 @@ fn gaps_in(known: Knowledge, window: Window) -> List<Gap> {
   for node, covered in known.coverage {
     from = covered.first_missing(window.start)
     if from < window.due {
-      gaps.push(Gap { node, from, until: covered.next_start(from) })
+      gaps.push(Gap { node, from, until: covered.first_covered(from) })
     }
   }
 

@@ -52,6 +52,7 @@ pub spec fn Bulletin.is_before(self, end: Time) -> Bool {
 }
 
 pub type Knowledge { pub readonly sketch: Sketch, pub readonly coverage: List<Coverage> }
+  claim @coverage.size <= 256
   claim every method {
     @coverage.size == old @coverage.size and @sketch.registers.size == old @sketch.registers.size
   }
@@ -210,23 +211,78 @@ pub fn Knowledge.bulletin_since(self, start: Time) -> Bulletin {
   Bulletin { entries: @sketch.entries_since(start), news: @news_since(start) }
 }
 
-pub spec fn Knowledge.knows_more(self, peer_news: [News], node: NodeId, time: Time) -> Bool {
-  @covers(node, time) and not mentions(peer_news, node, time)
+// The news from this span of time that isn't here, oldest first.
+pub fn Knowledge.lacks(self, within: Span) -> List<News> {
+  claim is_oldest_first(result)
+  claim every item in result {
+    item.node < @coverage.size and within.has(item.span.from) and every time: Time {
+      if item.span.has(time) { not @covers(item.node, time) }
+    }
+  }
+
+  claim every node: NodeId {
+    every time: Time {
+      if node < @coverage.size and within.has(time) and not @covers(node, time) {
+        mentions(result, node, time)
+      }
+    }
+  }
+
+  var lacks = List<News>()
+  for node, covered in @coverage {
+    for span in covered.holes(within) { lacks.push(News { node, span }) }
+  }
+
+  lacks.sort_by_int(item => item.span.from)
+  lacks
 }
 
-// Whether it has news that the peer lacks of some time from `oldest` to `latest`, inclusive.
-pub spec fn Knowledge.knows_more_by(self, peer_news: [News], oldest: Time, latest: Time) -> Bool {
-  any node: NodeId {
-    any time: Time {
-      oldest <= time <= latest and @knows_more(peer_news, node, time)
-    }
+pub spec fn is_oldest_first(news: [News]) -> Bool {
+  every j in 0..news.size {
+    every i in 0..j { news[i].span.from <= news[j].span.from }
   }
 }
 
-// The changes for a peer that has this news: all that's known from the first moment at which this
-// node knows more. Times before `oldest` are ignored, since the peer may have pruned them.
-pub fn Knowledge.changes_for(self, peer_news: [News], oldest: Time) -> Bulletin {
-  require every item in peer_news { item.node < @coverage.size }
+// Whether a peer that says it lacks this news is asking for a node's news of this time. Its list
+// may have been cut short, so it's also asking for everything from where the last item begins.
+pub spec fn wants(lacks: [News], node: NodeId, time: Time) -> Bool {
+  mentions(lacks, node, time) or time >= (lacks.last()?.span.from else 0)
+}
+
+// Whether the list asks for all that's missing from `oldest` on, and for no time before the first
+// that is.
+pub spec fn Knowledge.is_asked_for(self, lacks: [News], oldest: Time) -> Bool {
+  (every node: NodeId {
+    every time: Time {
+      if node < @coverage.size and time >= oldest and not @covers(node, time) {
+        wants(lacks, node, time)
+      }
+    }
+  })
+    and lacks.first() is some(first)
+    and first.node < @coverage.size
+    and first.span.from >= oldest
+    and not @covers(first.node, first.span.from)
+    and every node: NodeId {
+      every time: Time { not wants(lacks, node, time) or time >= first.span.from }
+    }
+}
+
+pub spec fn Knowledge.knows_more(self, lacks: [News], node: NodeId, time: Time) -> Bool {
+  @covers(node, time) and wants(lacks, node, time)
+}
+
+// Whether it has news that the peer wants of some time from `oldest` to `latest`, inclusive.
+pub spec fn Knowledge.knows_more_by(self, lacks: [News], oldest: Time, latest: Time) -> Bool {
+  any node: NodeId {
+    any time: Time { oldest <= time <= latest and @knows_more(lacks, node, time) }
+  }
+}
+
+// The changes for a peer that lacks this news: all that's known from the first moment at which this
+// node has something that it wants. Times before `oldest` are ignored, since no window has them.
+pub fn Knowledge.changes_for(self, lacks: [News], oldest: Time) -> Bulletin {
+  require every item in lacks { item.node < @coverage.size }
   claim every view: View {
     if @is_honest_about(view) { result.is_honest_about(view) }
   }
@@ -241,24 +297,41 @@ pub fn Knowledge.changes_for(self, peer_news: [News], oldest: Time) -> Bulletin 
     if @is_before(end) { result.is_before(end) }
   }
 
-  // It has all the news that the peer lacks.
+  // It has all the news that the peer wants.
   claim every node: NodeId {
     every time: Time {
-      if time >= oldest and @knows_more(peer_news, node, time) { mentions(result.news, node, time) }
+      if time >= oldest and @knows_more(lacks, node, time) { mentions(result.news, node, time) }
     }
   }
 
   // And it has nothing from before the first of that, so a peer that's up to date gets nothing.
-  claim every entry in result.entries { @knows_more_by(peer_news, oldest, entry.mark.seen) }
-  claim every item in result.news { @knows_more_by(peer_news, oldest, item.span.from) }
+  claim every entry in result.entries { @knows_more_by(lacks, oldest, entry.mark.seen) }
+  claim every item in result.news { @knows_more_by(lacks, oldest, item.span.from) }
 
-  var peer = List.filled(@coverage.size, Coverage.new())
-  add_news(edit peer, peer_news)
-  lacking = @news_since(oldest).filter_map(item => {
-    missing = peer[item.node].first_missing(item.span.from)
-    if missing < item.span.until { missing } else { none }
+  start = @first_wanted(lacks, oldest) else return Bulletin {}
+  @bulletin_since(start)
+}
+
+fn Knowledge.first_wanted(self, lacks: [News], oldest: Time) -> Time? {
+  require every item in lacks { item.node < @coverage.size }
+  claim if result is some(first) {
+    first >= oldest and any node: NodeId { @knows_more(lacks, node, first) }
+  }
+
+  claim every node: NodeId {
+    every time: Time {
+      if time >= oldest and @knows_more(lacks, node, time) {
+        result is some(first) and first <= time
+      }
+    }
+  }
+
+  listed = lacks.filter_map(item => {
+    first = try @coverage[item.node].first_covered(max(item.span.from, oldest))
+    if first < item.span.until { first } else { none }
   })
 
-  start = lacking.min() else return Bulletin {}
-  @bulletin_since(start)
+  rest = max(lacks.last()?.span.from else 0, oldest)
+  unlisted = @coverage.filter_map(covered => covered.first_covered(rest))
+  (listed + unlisted).min()
 }

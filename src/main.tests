@@ -27,7 +27,7 @@ test "a whole run, with a split that's still on at the end" with scenarios {
       "  that name a node         2        0.0%         0.0%",
       "",
       "220 views, 279 packets: 0 lost, 0 repeated, 120 stopped by a split.",
-      "The packets had 4,348 bytes in all, and the largest had 25.",
+      "The packets had 4,473 bytes in all, and the largest had 25.",
     ]
   })
 }

@@ -206,6 +206,12 @@ pub fn Node.round(edit self, now: Time) -> Packet? {
     if (old self).is_true_to(views) { @is_true_to(views) }
   }
 
+  // However little of its list fits, it asks for all the news of the longest window that it lacks,
+  // and for nothing from before the first of that.
+  claim if result is some(packet) and wire.decode_message(packet.bytes) is some(:ask(ask)) {
+    @known.is_asked_for(ask.lacks, max(now - @settings.horizon, 0))
+  }
+
   // It only asks. It may drop an old bulletin, but it changes none.
   claim if result is some(packet) { wire.decode_message(packet.bytes) is some(:ask(_)) }
   claim @now == now and keeps_transfers(old @peers, @peers)
@@ -214,12 +220,7 @@ pub fn Node.round(edit self, now: Time) -> Packet? {
   @prune()
   to = try @turns.next()
   incoming = @peers[to].incoming
-  ask = Ask {
-    sender: @id,
-    stamp: incoming.stamp,
-    received: incoming.received,
-    news: @known.news_since(0),
-  }
+  ask = Ask { sender: @id, stamp: incoming.stamp, received: incoming.received, lacks: @lacks() }
 
   Packet { to, bytes: wire.encode_ask(ask, @settings.budget) }
 }
@@ -300,6 +301,10 @@ fn Node.advance(edit self, now: Time) {
 // Where the longest supported window begins.
 fn Node.oldest(self) -> Time { max(@now - @settings.horizon, 0) }
 
+// The current millisecond is included. Nobody has news of that yet, so the list is never empty,
+// which would ask for everything.
+fn Node.lacks(self) -> List<News> { @known.lacks(Span { from: @oldest(), until: @now + 1 }) }
+
 fn Node.prune(edit self) {
   // What's forgotten is outside every window that's supported, now or later.
   claim every probe: Entry {
@@ -336,14 +341,14 @@ fn Node.answer(edit self, ask: Ask) -> Packet? {
   }
 
   @check_header(ask.sender, ask.stamp)
-  @check_news(ask.news)
+  @check_lacks(ask.lacks)
   if @peers[ask.sender].outgoing is some(outgoing) and outgoing.offset_for(ask) is some(offset) {
     return @part_of(outgoing, offset, ask.sender)
   }
 
   // Two bulletins for one peer mustn't share a stamp, even across a restart.
   if @now == (@peers[ask.sender].outgoing?.stamp else @started) { return none }
-  changes = @known.changes_for(ask.news, @oldest())
+  changes = @known.changes_for(ask.lacks, @oldest())
   fresh = Outgoing { stamp: @now, bytes: wire.encode_bulletin(changes) }
   packet = @part_of(fresh, 0, ask.sender)
   @peers[ask.sender].outgoing = fresh
@@ -382,6 +387,11 @@ fn Node.accept(edit self, part: Part) {
 fn Node.check_header(self, sender: NodeId, stamp: Time) {
   if sender >= @settings.nodes or sender == @id { fail BadPacket.unknown_node }
   if stamp > @now { fail BadPacket.from_the_future }
+}
+
+fn Node.check_lacks(self, lacks: [News]) {
+  if lacks.any(item => item.node >= @settings.nodes) { fail BadPacket.unknown_node }
+  if lacks.any(item => item.span.from > @now) { fail BadPacket.from_the_future }
 }
 
 fn Node.check_news(self, news: [News]) {

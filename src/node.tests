@@ -76,7 +76,7 @@ test "a view lasts for just as long as the longest window" {
 
 // Node 0's answer to an ask from node 1, which knows nothing and has the start of one bulletin.
 fn answer_to(edit node: Node, stamp: Time, received: Size, now: Time) -> Part? {
-  ask = wire.encode_ask(Ask { sender: 1, stamp, received, news: [] }, 64)
+  ask = wire.encode_ask(Ask { sender: 1, stamp, received, lacks: [] }, 64)
   packet = try node.receive(ask, now)
   some(:part(part)) = wire.decode_message(packet.bytes) else panic("an answer is a part")
   part
@@ -103,7 +103,7 @@ test "a restarted node ignores a bulletin from before the restart, and gets a ne
   gossip(edit nodes, [0, 1], 10, 30)
 
   // This bulletin only has the latest changes, and is delayed until after the restart.
-  ask = Ask { sender: 1, stamp: 30, received: 0, news: nodes[1].known.news_since(0) }
+  ask = Ask { sender: 1, stamp: 30, received: 0, lacks: nodes[1].lacks() }
   late = nodes[0].receive(wire.encode_ask(ask, 64), 40) else panic("it answers")
   nodes[1] = Node.new(1, small, 41)
   _ = nodes[1].receive(late.bytes, 42)
@@ -130,7 +130,7 @@ test "a peer that has pruned more recently isn't sent the whole sketch again" {
   nodes[0].see(7, 500)
   gossip(edit nodes, [0, 1], 1100, 1110)
   _ = nodes[1].round(1200)
-  ask = Ask { sender: 1, stamp: 1200, received: 0, news: nodes[1].known.news_since(0) }
+  ask = Ask { sender: 1, stamp: 1200, received: 0, lacks: nodes[1].lacks() }
   _ = nodes[0].receive(wire.encode_ask(ask, 64), 1200)
   sent = nodes[0].peers[1].outgoing else panic("it answers")
   expect sent.stamp == 1200
@@ -141,8 +141,9 @@ fn whole_bulletin(sender: NodeId, bulletin: Bulletin) -> List<u8> {
   wire.encode_part(sender, 10, wire.encode_bulletin(bulletin), 0, 64)
 }
 
-fn ask_with(sender: NodeId, known: Bulletin) -> List<u8> {
-  wire.encode_ask(Ask { sender, stamp: 0, received: 0, news: known.news }, 64)
+fn ask_with(sender: NodeId, node: NodeId, from: Time) -> List<u8> {
+  lacks: List<News> = [News { node, span: Span { from, until: from + 1 } }]
+  wire.encode_ask(Ask { sender, stamp: 0, received: 0, lacks }, 64)
 }
 
 fn one_entry(register: Size, seen: Time) -> Bulletin {
@@ -158,9 +159,9 @@ test "a packet that no peer could have sent changes no answer" {
     (wire.encode_part(1, 10, [9], 0, 64), BadPacket.malformed),
     (List<u8>(), BadPacket.malformed),
     (wire.encode_part(1, 21, [0, 0], 0, 64), BadPacket.from_the_future),
-    (ask_with(3, one_span(1, 10)), BadPacket.unknown_node),
-    (ask_with(1, one_span(3, 10)), BadPacket.unknown_node),
-    (ask_with(1, one_span(1, 21)), BadPacket.from_the_future),
+    (ask_with(3, 1, 10), BadPacket.unknown_node),
+    (ask_with(1, 3, 10), BadPacket.unknown_node),
+    (ask_with(1, 1, 21), BadPacket.from_the_future),
     (whole_bulletin(3, one_entry(0, 0)), BadPacket.unknown_node),
     (whole_bulletin(0, one_entry(0, 0)), BadPacket.unknown_node),
     (whole_bulletin(1, one_span(3, 10)), BadPacket.unknown_node),
@@ -178,7 +179,7 @@ test "a packet that no peer could have sent changes no answer" {
 fn packet_after_seeing(viewer: u64) -> Packet? {
   var nodes = cluster()
   nodes[0].see(viewer, 5)
-  nodes[0].receive(wire.encode_ask(Ask { sender: 1, stamp: 0, received: 0, news: [] }, 64), 10)
+  nodes[0].receive(wire.encode_ask(Ask { sender: 1, stamp: 0, received: 0, lacks: [] }, 64), 10)
 }
 
 test "a packet can't tell apart two viewers with the same bit pattern" {

@@ -1,4 +1,4 @@
-fn ask(stamp: Time, received: Size) -> Ask { Ask { sender: 0, stamp, received, news: [] } }
+fn ask(stamp: Time, received: Size) -> Ask { Ask { sender: 0, stamp, received, lacks: [] } }
 
 // One byte of a three-byte bulletin. Each byte tells which bulletin it's from, and where.
 fn piece(stamp: Time, offset: Size) -> Part {

@@ -1,7 +1,7 @@
 // The bytes that nodes send. A kind and a node's id take one byte each, and other numbers are
 // varints.
 //
-//     ask       0, sender, stamp, received, news…
+//     ask       0, sender, stamp, received, the news that the sender lacks…
 //     part      1, sender, stamp, total, offset, some of a bulletin's bytes
 //     bulletin  number of news items, news…, base time, entry…
 //     news      node, from, length
@@ -20,7 +20,7 @@ pub type Budget = Int where it >= 64
 
 // Asks a peer for what's new. The sender has `received` bytes of the peer's bulletin with this
 // `stamp`, and doesn't want an older one.
-pub data Ask { sender: NodeId, stamp: Time, received: Size, news: List<News> }
+pub data Ask { sender: NodeId, stamp: Time, received: Size, lacks: List<News> }
 
 // A piece of the bulletin that the sender made at `stamp`, which has `total` bytes.
 pub data Part { sender: NodeId, stamp: Time, total: Size, offset: Size, bytes: List<u8> }
@@ -36,20 +36,21 @@ pub type Message = ask(Ask) | part(Part)
 const ask_kind: u8 = 0
 const part_kind: u8 = 1
 
-// News that doesn't fit is left out. The peer then sends more than it had to, which does no harm.
+// The end of the list is left out if it doesn't fit. knowledge.wants says what the rest stands for.
 pub fn encode_ask(ask: Ask, budget: Budget) -> List<u8> {
   claim result.size <= budget
   claim decode_message(result) is some(:ask(sent))
     and (sent.sender, sent.stamp, sent.received) == (ask.sender, ask.stamp, ask.received)
-    and sent.news.is_prefix_of(ask.news)
+    and sent.lacks.is_prefix_of(ask.lacks)
+    and sent.lacks.is_empty() == ask.lacks.is_empty()
 
   var packet: List<u8> = [ask_kind, u8(ask.sender)]
   put(edit packet, ask.stamp)
   put(edit packet, ask.received)
   spec header = packet
   spec var fitted = 0
-  for done, item in ask.news {
-    invariant fitted == done and packet == header + ask.news[..done].flat_map(news_bytes)
+  for done, item in ask.lacks {
+    invariant fitted == done and packet == header + ask.lacks[..done].flat_map(news_bytes)
 
     size = packet.size
     put_news(edit packet, item)
@@ -61,7 +62,7 @@ pub fn encode_ask(ask: Ask, budget: Budget) -> List<u8> {
     spec fitted += 1
   }
 
-  prove packet == header + ask.news[..fitted].flat_map(news_bytes)
+  prove packet == header + ask.lacks[..fitted].flat_map(news_bytes)
 
   packet
 }
@@ -136,6 +137,7 @@ fn put(edit out: List<u8>, number: Size) {
 }
 
 fn put_news(edit out: List<u8>, item: News) {
+  claim out.size <= old out.size + 1 + 2 * leb128.max_size
   claim out == old out + news_bytes(item)
 
   out.push(u8(item.node))
@@ -177,7 +179,7 @@ fn read_message(edit input: Cursor) -> Message {
   stamp = read_number(edit input)
   if kind == ask_kind {
     received = read_number(edit input)
-    return :ask(Ask { sender, stamp, received, news: read_remaining_news(edit input) })
+    return :ask(Ask { sender, stamp, received, lacks: read_remaining_news(edit input) })
   }
 
   if kind != part_kind { fail OutOfRange {} }

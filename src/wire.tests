@@ -28,9 +28,9 @@ test "an ask reads back" (ask: Ask) {
 
 test "an ask keeps as much news as fits" {
   news = List.filled_by(30, node => News { node, span: Span { from: 1, until: 2 } })
-  packet = encode_ask(Ask { sender: 1, stamp: 2, received: 3, news }, 64)
+  packet = encode_ask(Ask { sender: 1, stamp: 2, received: 3, lacks: news }, 64)
   expect packet.size == 64
-  expect decode_message(packet) is some(:ask(ask)) and ask.news == news[..20]
+  expect decode_message(packet) is some(:ask(ask)) and ask.lacks == news[..20]
 }
 
 test "the parts add up to the whole, at the smallest budget" (sender: NodeId, stamp: Time) {
