@@ -28,4 +28,10 @@ test "counts are unbiased, and as close as the standard error says" {
   expect (squares / 40.0).sqrt() < 1.25 * standard_error(256)
 }
 
+test "the smallest sketch doesn't overcount" {
+  var total = 0.0
+  for run in 0..1000 { total += estimate(run * 1_000_000, 500, 4) }
+  expect 485.0 < total / 1000.0 < 515.0
+}
+
 expect standard_error(1024) == 0.0325
