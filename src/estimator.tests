@@ -28,6 +28,24 @@ test "counts are unbiased, and as close as the standard error says" {
   expect (squares / 40.0).sqrt() < 1.25 * standard_error(256)
 }
 
+// A formula that's right for large sketches is furthest out for these. The mean of 1,000 runs is
+// itself off by about 3% of the standard error.
+test "a small sketch is unbiased and as close as its standard error says, however full it is" {
+  set_time_limit(120s)
+  precision = Precision(each(4..=7))
+  registers = 1 << precision
+  viewers = each(1, registers / 4, registers, 3 * registers, 16 * registers)
+  var sum = 0.0, squares = 0.0
+  for run in 0..1000 {
+    error = estimate(run * 1_000_000, viewers, precision) / F64(viewers) - 1.0
+    sum += error
+    squares += error * error
+  }
+
+  expect (sum / 1000.0).abs() < 0.1 * standard_error(registers)
+  expect (squares / 1000.0).sqrt() < 1.15 * standard_error(registers)
+}
+
 test "the smallest sketch doesn't overcount" {
   var total = 0.0
   for run in 0..1000 { total += estimate(run * 1_000_000, 500, 4) }
