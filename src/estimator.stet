@@ -2,7 +2,8 @@
 //
 // This is the improved estimator from Otmar Ertl's "New cardinality estimation algorithms for
 // HyperLogLog sketches" (2017), which suits small and large counts without a table of corrections.
-// His term for full registers is left out, since it only matters near 2^64 viewers.
+// His term for full registers is left out, since it only matters near 2^64 viewers. His
+// formula is the limit for many registers, so its bias for few of them is taken out.
 
 // `ranks` has each register's highest rank, or 0 if it's empty.
 pub fn count_distinct(ranks: [Int]) -> F64 {
@@ -10,12 +11,20 @@ pub fn count_distinct(ranks: [Int]) -> F64 {
   if empty == ranks.size { return 0.0 }
 
   registers = F64(ranks.size)
-  var total = registers * sigma(F64(empty) / registers)
+  empty_share = F64(empty) / registers
+  var total = registers * sigma(empty_share)
   for rank in ranks {
     if rank > 0 { total += F64(0.5).powi(rank) }
   }
 
-  registers * registers / (2.0 * F64(2.0).ln() * total)
+  registers * registers / (2.0 * F64(2.0).ln() * total) / (1.0 + bias(registers, empty_share))
+}
+
+// How much too high the formula is on average, as a fraction of the count. With m registers, that's
+// 0.5 / m for one viewer, and HyperLogLog's usual 1.079 / m once none is empty. This takes a
+// straight line between the two.
+fn bias(registers: F64, empty_share: F64) -> F64 {
+  (0.5 * empty_share + 1.079 * (1.0 - empty_share)) / registers
 }
 
 // The typical error of a count, as a fraction of it.
