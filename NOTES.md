@@ -10,7 +10,17 @@ SPEC.md leaves these open. Each has the answer that the program gives today.
 - **How close is "close" in rule 6?** There's no fixed bound. An estimate that names nobody has the
   sketch's own error, and may also lack the views from the grace. With steady traffic those are at
   most about a tenth of the window's, but with a handful of viewers they can be far more:
-  `--rate 1 --window 5s --every 1s` has estimates that are 33% off and name nobody.
+  `--rate 1 --window 5s --every 1s` has estimates that are 33% off and name nobody. If a window's
+  only view is in the grace, the estimate can be 0. With `--grace 0s` nothing is missed silently,
+  but every estimate names every other node.
+- **Must a packet hide who the viewers were?** It has no viewer's number, but the scrambling has no
+  secret key. Someone who reads packets and can list the audience's numbers can match a rare pattern
+  to one viewer, and so learn when they were seen. With the defaults, 1,476 of the 500,000 viewers
+  have a pattern of their own. A key that only the nodes share would hide that from outsiders.
+- **How fast must news travel?** There's no target. A bulletin moves at one packet for each round
+  trip, and news needs several transfers in a row to reach every node. So
+  `--calm --nodes 16 --window 1m --loss 0 --delay 500ms` is 21% low on average, and names the late
+  nodes. Having several packets of a bulletin on their way at once would be faster.
 - **What does a restart keep?** Nothing. The node gets its sketch back from its peers, and the views
   that it hadn't passed on are gone. So it's named, even by itself, until the window has slid past
   the hole, however fresh its latest news is.
@@ -37,6 +47,9 @@ SPEC.md leaves these open. Each has the answer that the program gives today.
 - A node that's down is named too, since its peers can't tell that it has no viewers.
 - There are at most 256 nodes, since a packet has one byte for an id. The smallest budget is 64 bytes,
   which has room for any header.
+- An ask has room for about eight missing stretches at the smallest budget, and about 170 at the
+  default. If more nodes than that are out of reach, each answer has all the entries since they were
+  lost, so the rest of the news is slower.
 - Each view is of a viewer drawn evenly from the audience, and goes to any node that's up, even during
   a split. While every node is down there are no views.
 - Traffic swings between half and one and a half times `--rate`, over 150 seconds.

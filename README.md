@@ -17,24 +17,24 @@ The last of those reports a split, its recovery, and the hole that a restart lea
 
     At 20s               viewers   error  missing news
       last 20s  exact     45,707
-                central   45,884   +0.4%
-                node 0    27,885  -39.0%  node 1 since 8.993s, node 2 since 9.322s
-                node 1    36,236  -20.7%  node 0 since 9.77s
-                node 2    36,014  -21.2%  node 0 since 9.77s
+                central   45,835   +0.3%
+                node 0    27,601  -39.6%  node 1 since 9.109s, node 2 since 8.522s
+                node 1    36,368  -20.4%  node 0 since 9.77s
+                node 2    36,146  -20.9%  node 0 since 9.77s
 
     At 40s               viewers  error  missing news
       last 20s  exact     55,171
-                central   53,781  -2.5%
-                node 0    52,722  -4.4%
-                node 1    52,173  -5.4%
-                node 2    53,601  -2.8%
+                central   53,725  -2.6%
+                node 0    51,377  -6.9%
+                node 1    52,138  -5.5%
+                node 2    52,787  -4.3%
 
     At 1m                viewers   error  missing news
       last 20s  exact     53,732
-                central   50,099   -6.8%
-                node 0    49,526   -7.8%  node 2 from 44.739s to 50s
-                node 1    48,195  -10.3%  node 2 from 44.739s to 50s
-                node 2    48,617   -9.5%  node 2 from 44.739s to 50s
+                central   50,047   -6.9%
+                node 0    48,763   -9.2%  node 2 from 44.37s to 50s
+                node 1    48,240  -10.2%  node 2 from 44.37s to 50s
+                node 2    48,846   -9.1%  node 2 from 44.37s to 50s
 
 `central` is one sketch that was given every view, so its error is the sketch's own, and the rest of
 a node's error is from gossip. An estimate that names nobody can still miss the last 3 seconds of its
@@ -42,7 +42,8 @@ window (`--grace`), or the last tenth if that's less.
 
 News takes a second or so to get around with the default settings. It takes longer with more nodes,
 more traffic, a larger sketch or a smaller budget, and once it's later than the grace, the estimates
-name those nodes. Raise `--budget` or lower `--interval` to catch up.
+name those nodes. Raise `--budget` or lower `--interval` to catch up. Changes come from a peer at one
+packet for each round trip, so on a slow network it's the budget that helps most.
 
 ## How it works
 - **The sketch** (register, sketch, estimator). A viewer's number is scrambled into a register and a
@@ -50,9 +51,10 @@ name those nodes. Raise `--budget` or lower `--interval` to catch up.
   than the longest window.
 - **News** (coverage, knowledge, estimate). Beside its sketch, a node keeps the spans of time for
   which it has all of each node's views. An estimate names the nodes whose spans don't cover it.
-- **Gossip** (wire, transfer, node). In each round, a node sends its spans to one peer. The peer
-  makes a *bulletin* of all that it knows from the first moment at which it knows more. The node
-  fetches that a packet at a time, and merges it once it's whole.
+- **Gossip** (wire, transfer, turns, node). In each round, a node tells one peer which spans it
+  lacks, oldest first. The peer makes a *bulletin* of all that it knows from the first of those that
+  it can fill. The node fetches that a packet at a time, and merges it once it's whole. It stays
+  with the peers that are answering, and waits longer if the network turns out to be slow or lossy.
 - **The simulation** (network, cluster, simulation) and **the command** (options, report, main).
 - **Only proofs use** history, which lists every view and bulletin, and proofs/wire.
 
@@ -77,13 +79,17 @@ name those nodes. Raise `--budget` or lower `--interval` to catch up.
 **Gossip**
 - No packet that a node sends is larger than the budget.
 - A node keeps nothing of a viewer but a register, a rank and a time. Two viewers with the same ones
-  leave it in the same state, so no packet can tell them apart.
-- Parts and bulletins read back as they were written. So does an ask, though the end of its news may
+  leave it in the same state, so no packet can tell them apart. That isn't anonymity: a rare pattern
+  may belong to just one viewer (see NOTES.md).
+- Parts and bulletins read back as they were written. So does an ask, though the end of its list may
   be left out. No bytes can make decoding panic.
+- At any budget, a node asks for all the news of the longest window that it lacks, and for nothing
+  from before the first of that.
 - Two bulletins for one peer never share a stamp, even across a restart, so they're never spliced.
   A node takes no bulletin from before it started.
-- The changes for a peer have all the news that it says it lacks, from the time given on, with the
-  entries that back that news, and nothing from before the first of it.
+- The changes that are worked out for an ask have all the news it asks for that the node has, with
+  the entries that back that news, and nothing from before the first of it. That a node answers
+  with those changes is only tested.
 
 **The exact counts**
 - Forgetting old viewers drops none from the longest window.
@@ -101,9 +107,13 @@ name those nodes. Raise `--budget` or lower `--interval` to catch up.
 - After generated losses, repeats, delays, splits and crashes, the nodes hold identical sketches,
   also while they prune. It's the central sketch if there was no crash, or once the longest window
   has slid past the faults.
-- A node asks for what it lacks, and isn't sent its whole sketch again once it's up to date.
-- The counts are as close as HyperLogLog's standard error says, and at the rates that are tested,
-  those that name nobody stay close. NOTES.md has a case where they don't.
+- Up to 48 nodes agree in the time that twenty transfers of a sketch take, with up to 70% loss and
+  with round trips far longer than the interval.
+- A node that's up to date isn't sent its sketch again, even at the smallest budget and with a few
+  nodes down.
+- The counts are unbiased and about as close as HyperLogLog's standard error says, down to the
+  smallest sketch. At the rates that are tested, those that name nobody stay close. NOTES.md has a
+  case where they don't.
 - The exact and central counts agree with a list of every view, for each window at each millisecond.
 - That the simulated faults happen as planned, the options, and the printed report.
 
