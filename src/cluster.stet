@@ -8,7 +8,7 @@ import ./knowledge { NodeId, View, Views }
 import ./network { Conditions, Network }
 import ./node { Node, Packet, Settings }
 import ./register { Time }
-import ./sketch
+import ./sketch { Campaign }
 
 // For a while this node is down. It then starts again, with nothing in its memory.
 pub data Crash { node: NodeId, during: Span }
@@ -71,16 +71,18 @@ pub fn Cluster.live_nodes(self) -> List<NodeId> {
   live
 }
 
-pub fn Cluster.see(edit self, id: NodeId, viewer: u64) {
+pub fn Cluster.see(edit self, id: NodeId, campaign: Campaign, viewer: u64) {
+  require campaign < @plan.settings.campaigns
+  spec precision = old @plan.settings.precision
   spec view = View {
     node: id,
-    entry: sketch.entry_for(viewer, old @now, old @plan.settings.precision),
+    entry: sketch.entry_for(viewer, old @now, precision).in_campaign(campaign, precision),
   }
 
   claim @views.list == old @views.list + [view]
 
   edit node = @nodes[id] else panic("a node that's down has no viewers")
-  node.see(viewer, @now)
+  node.see(campaign, viewer, @now)
   prove every other, slot in @nodes {
     if slot is some(live) { live.is_true_to(@views.and_then(view)) }
   } by {
@@ -91,28 +93,34 @@ pub fn Cluster.see(edit self, id: NodeId, viewer: u64) {
 }
 
 // It's none if the node is down.
-pub fn Cluster.estimate(edit self, id: NodeId, length: Millis) -> Estimate? {
+pub fn Cluster.estimate(edit self, id: NodeId, campaigns: [Campaign], length: Millis) -> Estimate? {
+  require every campaign in campaigns { campaign < @plan.settings.campaigns }
   claim if id < @nodes.size {
     fails == (@nodes[id] is not none and length > @plan.settings.horizon)
   }
 
   claim if succeeds { (result is none) == (@nodes[id] is none) }
 
-  // The count is of ranks that allow for just the views that the nodes really had in the window,
-  // apart from those in the grace and those of a node that's named.
+  // The count is of ranks that allow for just the views of these campaigns that the nodes really
+  // had in the window, apart from those in the grace and those of a node that's named.
   spec window = estimate.recent(old @now, length, old @plan.settings.grace)
   claim if succeeds and result is some(answer) and @nodes[id] is some(node) {
-    identical(answer.viewers, estimator.count_distinct(node.known.sketch.ranks_since(window.start)))
+    identical(
+      answer.viewers,
+      estimator.count_distinct(node.known.sketch.ranks_since(campaigns, window.start)),
+    )
       and estimate.is_accounted_for(
         @views,
+        campaigns,
+        @plan.settings.precision,
         window,
-        node.known.sketch.ranks_since(window.start),
+        node.known.sketch.ranks_since(campaigns, window.start),
         answer.gaps,
       )
   }
 
   edit node = @nodes[id] else return none
-  node.estimate(length, @now)
+  node.estimate(campaigns, length, @now)
 }
 
 pub fn Cluster.tick(edit self) {

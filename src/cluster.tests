@@ -16,7 +16,9 @@ type Loss = Int where 0 <= it <= 50
 type Delay = Int where 1 <= it <= 12
 type Budget = Int where 64 <= it <= 200
 
-data Sighting { node: NodeId, entry: Entry }
+type FewCampaigns = Int where 1 <= it <= 3
+
+data Sighting { node: NodeId, campaign: Campaign, entry: Entry }
 
 const registers = 32
 const grace = 20
@@ -24,7 +26,13 @@ const grace = 20
 fn span(from: Time, length: Length) -> Span { Span { from, until: from + length } }
 
 // Every fault is over by 400 ms after `start`.
-fn plan_for(weather: Weather, faults: [Fault], horizon: Millis, start: Time = 0) -> Plan {
+fn plan_for(
+  weather: Weather,
+  faults: [Fault],
+  horizon: Millis,
+  start: Time = 0,
+  campaigns: FewCampaigns = 1,
+) -> Plan {
   var splits = List<Split>(), crashes = List<Crash>()
   for fault in faults {
     match fault {
@@ -35,7 +43,14 @@ fn plan_for(weather: Weather, faults: [Fault], horizon: Millis, start: Time = 0)
   }
 
   Plan {
-    settings: Settings { nodes: 4, precision: 5, horizon, grace, budget: weather.budget },
+    settings: Settings {
+      nodes: 4,
+      precision: 5,
+      horizon,
+      grace,
+      budget: weather.budget,
+      campaigns,
+    },
     interval: 3,
     conditions: Conditions {
       loss: weather.loss,
@@ -52,8 +67,9 @@ fn busy_tick(edit cluster: Cluster, edit rng: random.Rng, edit views: List<Sight
   for _ in 0..rng.below(3) {
     node = rng.choice(cluster.live_nodes()) else break
     viewer = u64(rng.below(500))
-    cluster.see(node, viewer)
-    views.push(Sighting { node, entry: sketch.entry_for(viewer, cluster.now, 5) })
+    campaign = Campaign(rng.below(cluster.plan.settings.campaigns))
+    cluster.see(node, campaign, viewer)
+    views.push(Sighting { node, campaign, entry: sketch.entry_for(viewer, cluster.now, 5) })
   }
 
   cluster.tick()
@@ -69,65 +85,78 @@ fn plain_ranks(views: [Sighting]) -> List<Int> {
   ranks
 }
 
-fn Cluster.ranks(self, id: NodeId, start: Time) -> List<Int> {
+fn Cluster.ranks(self, id: NodeId, campaigns: [Campaign], start: Time) -> List<Int> {
   node = @nodes[id] else panic("it's down")
-  node.known.sketch.ranks_since(start)
+  node.known.sketch.ranks_since(campaigns, start)
 }
 
 // A gap is its node's first, so there's news up to its start, and again at its end.
 fn is_beside(gap: Gap, time: Time) -> Bool { time < gap.from or gap.until == time }
 
-fn check_estimates(edit cluster: Cluster, views: [Sighting], length: Millis) {
+fn check_estimates(
+  edit cluster: Cluster,
+  views: [Sighting],
+  campaigns: [Campaign],
+  length: Millis,
+) {
   start = max(cluster.now - length, 0)
-  in_window = views.filter(view => view.entry.mark.seen >= start)
+  in_window = views.filter(view => campaigns.has(view.campaign) and view.entry.mark.seen >= start)
   most = plain_ranks(in_window)
   for id in cluster.live_nodes() {
-    answer = cluster.estimate(id, length) else panic("it's live")
+    answer = cluster.estimate(id, campaigns, length) else panic("it's live")
     vouched_for = in_window.filter(view => {
       view.entry.mark.seen < cluster.now - min(grace, (cluster.now - start) / 10)
         and answer.gaps.all(gap => gap.node != view.node or is_beside(gap, view.entry.mark.seen))
     })
 
     least = plain_ranks(vouched_for)
-    for at, rank in cluster.ranks(id, start) { expect least[at] <= rank <= most[at] }
+    for at, rank in cluster.ranks(id, campaigns, start) { expect least[at] <= rank <= most[at] }
     expect count_distinct(least) <= answer.viewers <= count_distinct(most)
   }
 }
 
 test "whatever fails, no count is inflated, and no view is left out unless its node is named" (
+  campaigns: FewCampaigns,
   weather: Weather,
   faults: Faults,
   seed: Int,
 ) {
   set_time_limit(120s)
-  var cluster = Cluster.new(plan_for(weather, faults, 200), random.stream(seed, 0))
+  var cluster =
+    Cluster.new(plan_for(weather, faults, 200, campaigns: campaigns), random.stream(seed, 0))
   var rng = random.stream(seed, 1), views = List<Sighting>()
   while cluster.now < 500 {
     busy_tick(edit cluster, edit rng, edit views)
-    if cluster.now % 11 == 0 { check_estimates(edit cluster, views, rng.between(1, 200)) }
+    if cluster.now % 11 == 0 {
+      chosen = List.filled_by(rng.between(1, 3), _ => Campaign(rng.below(campaigns)))
+      check_estimates(edit cluster, views, chosen, rng.between(1, 200))
+    }
   }
 
   expect cluster.network.totals.largest <= weather.budget
 }
 
+// Each campaign takes its share of the packets, so the time allowed is for each.
 test "after the faults, the nodes come to hold the same sketch" (
+  campaigns: FewCampaigns,
   weather: Weather,
   faults: Faults,
   seed: Int,
 ) {
   set_time_limit(120s)
-  var cluster = Cluster.new(plan_for(weather, faults, 10_000), random.stream(seed, 0))
+  var cluster =
+    Cluster.new(plan_for(weather, faults, 10_000, campaigns: campaigns), random.stream(seed, 0))
   var rng = random.stream(seed, 1), views = List<Sighting>()
   while cluster.now < 450 { busy_tick(edit cluster, edit rng, edit views) }
-  while cluster.now < 2000 { cluster.tick() }
+  while cluster.now < 450 + 1550 * campaigns { cluster.tick() }
 
   sketches = cluster.nodes.filter_map(node => node?.known.sketch)
   expect sketches.size == 4 and sketches.all(other => other == sketches[0])
 
   // Only a crash loses anything.
   if faults.all(fault => fault is :split(_, _, _, _)) {
-    var central = sketch.Sketch.new(5)
-    central.merge(views.map(view => view.entry))
+    var central = sketch.Sketch.new(5, campaigns)
+    central.merge(views.map(view => view.entry.in_campaign(view.campaign, 5)))
     expect sketches[0] == central
   }
 }
@@ -202,7 +231,7 @@ test "however slow or lossy the network, a crowd agrees in the time for twenty t
 
   var cluster = Cluster.new(plan, random.new(seed)), central = sketch.Sketch.new(9)
   for viewer in 0..500 * nodes {
-    cluster.see(viewer % nodes, u64(viewer))
+    cluster.see(viewer % nodes, 0, u64(viewer))
     central.merge([sketch.entry_for(u64(viewer), 0, 9)])
   }
 
@@ -233,7 +262,7 @@ test "whatever the budget, nodes that have every view aren't sent one again" (
   }
 
   var cluster = Cluster.new(plan, random.new(seed))
-  for id in 0..live { cluster.see(id, u64(id)) }
+  for id in 0..live { cluster.see(id, 0, u64(id)) }
   while cluster.now < 400 { cluster.tick() }
 
   for node in cluster.nodes.filter_map(slot => slot) {
@@ -246,7 +275,7 @@ test "whatever the budget, nodes that have every view aren't sent one again" (
 }
 
 fn named_by(edit cluster: Cluster, id: NodeId, length: Millis) -> List<Int> {
-  answer = cluster.estimate(id, length) else panic("it's down")
+  answer = cluster.estimate(id, [0], length) else panic("it's down")
   answer.gaps.map(gap => Int(gap.node))
 }
 
@@ -269,12 +298,12 @@ test "a crash loses what hadn't been passed on, and every node names the hole" {
   var cluster = Cluster.new(plan_for(calm, [:crash(2, 100, 50)], 1000), random.new(1))
   while cluster.now < 200 {
     expect cluster.live_nodes().has(2) == not (100 <= cluster.now < 150)
-    if cluster.now is 50 | 99 | 150 { cluster.see(2, u64(cluster.now)) }
+    if cluster.now is 50 | 99 | 150 { cluster.see(2, 0, u64(cluster.now)) }
     cluster.tick()
   }
 
   for id in 0..4 {
-    answer = cluster.estimate(id, 1000) else panic("it's live")
+    answer = cluster.estimate(id, [0], 1000) else panic("it's live")
     expect answer.viewers.round() == 2.0
     expect answer.gaps is [Gap { node: 2, from, until: some(150) }] and 90 <= from <= 99
   }
@@ -287,7 +316,7 @@ test "news keeps moving when the sketch changes faster than the budget can carry
     Cluster.new(Plan { ..plan, settings: Settings { ..plan.settings, grace: 150 } }, random.new(1))
   while cluster.now < 600 {
     for id in 0..4 {
-      for count in 0..5 { cluster.see(id, u64(cluster.now * 100 + id * 10 + count)) }
+      for count in 0..5 { cluster.see(id, 0, u64(cluster.now * 100 + id * 10 + count)) }
     }
 
     cluster.tick()

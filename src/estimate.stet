@@ -2,7 +2,7 @@
 import ./estimator
 import ./knowledge { Knowledge, NodeId, View, Views }
 import ./register { Time }
-import ./sketch { Entry }
+import ./sketch { Campaign, Entry, Precision }
 
 // A length of time, in milliseconds.
 pub type Millis = Size
@@ -60,26 +60,52 @@ pub spec fn is_in_order(gaps: [Gap]) -> Bool {
   }
 }
 
-// Whether these ranks allow for each view in the window that's due, unless its node is named for
-// a gap that began by then, and for nothing but views in the window.
-pub spec fn is_accounted_for(views: Views, window: Window, ranks: [Int], gaps: [Gap]) -> Bool {
-  (every view in views.list {
-    mark = view.entry.mark
-    not (window.start <= mark.seen < window.due)
-      or (any gap in gaps { gap.node == view.node and gap.from <= mark.seen })
-      or (view.entry.register < ranks.size and ranks[view.entry.register] >= mark.rank)
-  })
+// Whether these ranks allow for the view, if it's of one of these campaigns.
+pub spec fn allows_for(
+  ranks: [Int],
+  campaigns: [Campaign],
+  precision: Precision,
+  view: View,
+) -> Bool {
+  every campaign in campaigns {
+    at = view.entry.register - (campaign << precision)
+    if 0 <= at < ranks.size { ranks[at] >= view.entry.mark.rank }
+  }
+}
+
+// Whether these ranks allow for each view of the campaigns in the window that's due, unless its
+// node is named for a gap that began by then, and for nothing but their views in the window.
+pub spec fn is_accounted_for(
+  views: Views,
+  campaigns: [Campaign],
+  precision: Precision,
+  window: Window,
+  ranks: [Int],
+  gaps: [Gap],
+) -> Bool {
+  ranks.size == 1 << precision
+    and (every view in views.list {
+      mark = view.entry.mark
+      not (window.start <= mark.seen < window.due)
+        or (any gap in gaps { gap.node == view.node and gap.from <= mark.seen })
+        or allows_for(ranks, campaigns, precision, view)
+    })
     and every probe: Entry {
       if probe.mark.seen == window.start
           and probe.register < ranks.size
           and ranks[probe.register] >= probe.mark.rank {
-        knowledge.is_real(probe, views)
+        any campaign in campaigns {
+          knowledge.is_real(probe.in_campaign(campaign, precision), views)
+        }
       }
     }
 }
 
-pub fn of(known: Knowledge, window: Window) -> Estimate {
-  claim identical(result.viewers, estimator.count_distinct(known.sketch.ranks_since(window.start)))
+// The viewers of any of these campaigns.
+pub fn of(known: Knowledge, campaigns: [Campaign], window: Window) -> Estimate {
+  require every campaign in campaigns { campaign < known.sketch.campaigns }
+  spec ranks = known.sketch.ranks_since(campaigns, window.start)
+  claim identical(result.viewers, estimator.count_distinct(ranks))
 
   // It names each node whose news doesn't cover the window, and no other.
   claim every node: NodeId {
@@ -99,18 +125,17 @@ pub fn of(known: Knowledge, window: Window) -> Estimate {
     if view.node < known.coverage.size
         and known.is_honest_about(view)
         and window.start <= view.entry.mark.seen < window.due {
-      names(result.gaps, view.node)
-        or known.sketch.ranks_since(window.start)[view.entry.register] >= view.entry.mark.rank
+      names(result.gaps, view.node) or allows_for(ranks, campaigns, known.sketch.precision, view)
     }
   }
 
   claim every views: Views {
     if known.is_true_to(views) and views.list.all(view => view.node < known.coverage.size) {
-      is_accounted_for(views, window, known.sketch.ranks_since(window.start), result.gaps)
+      is_accounted_for(views, campaigns, known.sketch.precision, window, ranks, result.gaps)
     }
   }
 
-  viewers = estimator.count_distinct(known.sketch.ranks_since(window.start))
+  viewers = estimator.count_distinct(known.sketch.ranks_since(campaigns, window.start))
   Estimate { viewers, gaps: gaps_in(known, window) }
 }
 

@@ -25,16 +25,17 @@ fn sample() -> Knowledge {
 }
 
 fn named(start: Time, due: Time) -> List<Int> {
-  of(sample(), Window { start, due }).gaps.map(gap => Int(gap.node))
+  of(sample(), [0], Window { start, due }).gaps.map(gap => Int(gap.node))
 }
 
 test "a viewer is counted once, in the windows that have their latest view" {
-  counts = [0, 11, 71, 76].map(start => of(sample(), Window { start, due: 90 }).viewers.round())
+  counts =
+    [0, 11, 71, 76].map(start => of(sample(), [0], Window { start, due: 90 }).viewers.round())
   expect counts == [3.0, 2.0, 1.0, 0.0]
 }
 
 test "each gap says what's missing" {
-  expect of(sample(), Window { start: 20, due: 90 }).gaps == [
+  expect of(sample(), [0], Window { start: 20, due: 90 }).gaps == [
     Gap { node: 1, from: 80, until: none },
     Gap { node: 2, from: 40, until: 60 },
     Gap { node: 3, from: 20, until: none },
@@ -45,7 +46,7 @@ test "a node with two holes is shown with the first that's in the window" {
   var known = Knowledge.new(1, 4)
   known.merge(Bulletin { news: [news(0, 0, 10), news(0, 20, 30), news(0, 40, 50)] })
   (start, from, until) = each((0, 10, 20), (15, 15, 20), (19, 19, 20), (20, 30, 40))
-  expect of(known, Window { start, due: 60 }).gaps == [Gap { node: 0, from, until }]
+  expect of(known, [0], Window { start, due: 60 }).gaps == [Gap { node: 0, from, until }]
 }
 
 test "news that just reaches the grace is enough" {

@@ -6,7 +6,7 @@ fn estimate(first_viewer: Int, viewers: Int, precision: Precision) -> F64 {
     seen.merge([sketch.entry_for(u64(viewer), 0, precision)])
   }
 
-  count_distinct(seen.ranks_since(0))
+  count_distinct(seen.ranks_since([0], 0))
 }
 
 test "a handful of viewers is counted exactly" {

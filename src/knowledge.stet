@@ -1,10 +1,11 @@
 // What a node knows: a sketch, and for each node, the times whose views are in that sketch.
 //
 // Coverage only ever travels in a bulletin, together with the entries that back it. That keeps it
-// honest, which means that every view that it covers is reflected in the sketch.
+// honest, which means that every view that it covers is reflected in the sketch. It's for all the
+// campaigns at once, so news of a node also says which of them it hasn't shown.
 import ./coverage { Coverage, Span }
 import ./register { Time }
-import ./sketch { Entry, Precision, Sketch }
+import ./sketch { CampaignCount, Entry, Precision, Sketch }
 
 // A packet has one byte for a node's id.
 pub type NodeId = Int where 0 <= it < 256
@@ -54,7 +55,9 @@ pub spec fn Bulletin.is_before(self, end: Time) -> Bool {
 pub type Knowledge { pub readonly sketch: Sketch, pub readonly coverage: List<Coverage> }
   claim @coverage.size <= 256
   claim every method {
-    @coverage.size == old @coverage.size and @sketch.registers.size == old @sketch.registers.size
+    @coverage.size == old @coverage.size
+      and @sketch.precision == old @sketch.precision
+      and @sketch.campaigns == old @sketch.campaigns
   }
 
 pub spec fn Knowledge.covers(self, node: NodeId, time: Time) -> Bool {
@@ -90,12 +93,20 @@ pub spec fn Knowledge.is_before(self, end: Time) -> Bool {
     }
 }
 
-pub fn Knowledge.new(nodes: NodeCount, precision: Precision) -> Knowledge {
-  claim result.coverage.size == nodes and result.sketch.registers.size == 1 << precision
+pub fn Knowledge.new(
+  nodes: NodeCount,
+  precision: Precision,
+  campaigns: CampaignCount = 1,
+) -> Knowledge {
+  claim result.coverage.size == nodes
+  claim result.sketch.precision == precision and result.sketch.campaigns == campaigns
   claim result.is_before(0)
   claim every view: View { result.is_honest_about(view) }
 
-  Knowledge { sketch: Sketch.new(precision), coverage: List.filled(nodes, Coverage.new()) }
+  Knowledge {
+    sketch: Sketch.new(precision, campaigns),
+    coverage: List.filled(nodes, Coverage.new()),
+  }
 }
 
 pub fn Knowledge.merge(edit self, bulletin: Bulletin) {

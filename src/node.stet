@@ -8,7 +8,7 @@ import ./estimate { Estimate, Millis }
 import ./estimator
 import ./knowledge { Bulletin, Knowledge, News, NodeCount, NodeId, View, Views }
 import ./register { Time }
-import ./sketch { Entry, Precision }
+import ./sketch { Campaign, CampaignCount, Entry, Precision }
 import ./transfer { Incoming, Outgoing }
 import ./turns { Turns }
 import ./wire { Ask, Budget, Part }
@@ -20,6 +20,7 @@ pub data Settings {
   horizon: Millis,  // the longest supported window
   grace: Millis,    // how late a node's news may be before it's named
   budget: Budget,
+  campaigns: CampaignCount = 1,
 }
 
 pub data Packet { to: NodeId, bytes: List<u8> }
@@ -43,7 +44,8 @@ pub type Node {
 }
   claim @id < @settings.nodes and @peers.size == @settings.nodes
   claim @known.coverage.size == @settings.nodes
-  claim @known.sketch.registers.size == 1 << @settings.precision
+  claim @known.sketch.precision == @settings.precision
+  claim @known.sketch.campaigns == @settings.campaigns
 
   // Nothing is dated in the future, so a window's count has no view from after its end.
   claim @known.is_before(@now)
@@ -112,14 +114,20 @@ pub fn Node.new(id: NodeId, settings: Settings, now: Time) -> Node {
     settings,
     started: now,
     now,
-    known: Knowledge.new(settings.nodes, settings.precision),
+    known: Knowledge.new(settings.nodes, settings.precision, settings.campaigns),
     peers: List.filled(settings.nodes, Peer { incoming: Incoming.new(now) }),
     turns: Turns.new(id, settings.nodes, random.stream(now, id)),
   }
 }
 
-pub fn Node.see(edit self, viewer: u64, now: Time) {
-  spec view = View { node: old @id, entry: sketch.entry_for(viewer, now, old @settings.precision) }
+pub fn Node.see(edit self, campaign: Campaign, viewer: u64, now: Time) {
+  require campaign < @settings.campaigns
+  spec precision = old @settings.precision
+  spec view = View {
+    node: old @id,
+    entry: sketch.entry_for(viewer, now, precision).in_campaign(campaign, precision),
+  }
+
   claim every views: Views {
     if (old self).is_true_to(views) { @is_true_to(views.and_then(view)) }
   }
@@ -127,35 +135,38 @@ pub fn Node.see(edit self, viewer: u64, now: Time) {
   claim @now == now and @peers == old @peers
 
   @advance(now)
-  @pending.push(sketch.entry_for(viewer, now, @settings.precision))
+  entry = sketch.entry_for(viewer, now, @settings.precision)
+  @pending.push(entry.in_campaign(campaign, @settings.precision))
 }
 
-fn after_seeing(node: Node, viewer: u64, now: Time) -> Node {
+fn after_seeing(node: Node, campaign: Campaign, viewer: u64, now: Time) -> Node {
   var after = copy node
-  after.see(viewer, now)
+  after.see(campaign, viewer, now)
   after
 }
 
-// A node keeps nothing of a viewer but a register and a rank, so no packet can say any more.
-pub proof fn only_the_pattern_is_kept(node: Node, a: u64, b: u64, now: Time) {
+// A node keeps nothing of a campaign's viewer but a register and a rank, so no packet can say more.
+pub proof fn only_the_pattern_is_kept(node: Node, campaign: Campaign, a: u64, b: u64, now: Time) {
   require sketch.entry_for(a, now, node.settings.precision)
     == sketch.entry_for(b, now, node.settings.precision)
-  claim if after_seeing(node, a, now) returns first {
-    if after_seeing(node, b, now) returns second { identical(first, second) }
+  claim if after_seeing(node, campaign, a, now) returns first {
+    if after_seeing(node, campaign, b, now) returns second { identical(first, second) }
   }
 }
 
-// How many different viewers all the nodes had in the `length` before `now`.
-pub fn Node.estimate(edit self, length: Millis, now: Time) -> Estimate {
+// How many different viewers all the nodes had of any of these campaigns, in the `length` before
+// `now`.
+pub fn Node.estimate(edit self, campaigns: [Campaign], length: Millis, now: Time) -> Estimate {
+  require every campaign in campaigns { campaign < @settings.campaigns }
   claim fails == (length > old @settings.horizon)
   claim @peers == old @peers and (succeeds or @now == old @now)
 
-  // The count is the sketch's, over the window that was asked for.
+  // The count is the sketch's, over the campaigns and the window that were asked for.
   claim if succeeds {
     @now == now
       and identical(
         result.viewers,
-        estimator.count_distinct(@known.sketch.ranks_since(max(now - length, 0))),
+        estimator.count_distinct(@known.sketch.ranks_since(campaigns, max(now - length, 0))),
       )
   }
 
@@ -182,13 +193,20 @@ pub fn Node.estimate(edit self, length: Millis, now: Time) -> Estimate {
     if succeeds
         and (old self).is_true_to(views)
         and views.list.all(view => view.node < @settings.nodes) {
-      estimate.is_accounted_for(views, window, @known.sketch.ranks_since(window.start), result.gaps)
+      estimate.is_accounted_for(
+        views,
+        campaigns,
+        @settings.precision,
+        window,
+        @known.sketch.ranks_since(campaigns, window.start),
+        result.gaps,
+      )
     }
   }
 
   if length > @settings.horizon { fail WindowTooLong {} }
   @advance(now)
-  estimate.of(@known, estimate.recent(now, length, @settings.grace))
+  estimate.of(@known, campaigns, estimate.recent(now, length, @settings.grace))
 }
 
 // Whether nothing has changed, except that some bulletins for peers may have been dropped.

@@ -22,54 +22,78 @@ fn gossip(edit nodes: List<Node>, linked: [Int], from: Time, until: Time) {
 
 test "a viewer that two nodes saw is counted once by all" {
   var nodes = cluster()
-  for (id, viewer) in [(0, u64(7)), (1, 7), (1, 8), (2, 9)] { nodes[id].see(viewer, 5) }
+  for (id, viewer) in [(0, u64(7)), (1, 7), (1, 8), (2, 9)] { nodes[id].see(0, viewer, 5) }
   gossip(edit nodes, [0, 1, 2], 10, 30)
   for edit node in nodes {
-    answer = node.estimate(1000, 30)
+    answer = node.estimate([0], 1000, 30)
     expect answer.viewers.round() == 3.0 and answer.gaps.is_empty()
   }
 }
 
+test "one gossip carries every campaign, and a viewer of several is counted once" {
+  var nodes = List.filled_by(3, id => Node.new(id, Settings { ..small, campaigns: 64 }, 0))
+  for (id, campaign, viewer) in [(0, 0, u64(7)), (1, 63, 7), (1, 63, 8), (2, 1, 9)] {
+    nodes[id].see(campaign, viewer, 5)
+  }
+
+  gossip(edit nodes, [0, 1, 2], 10, 30)
+  for edit node in nodes {
+    expect node.estimate([0], 1000, 30).viewers.round() == 1.0
+    expect node.estimate([2], 1000, 30).viewers.round() == 0.0
+    expect node.estimate([0, 63], 1000, 30).viewers.round() == 2.0
+    expect node.estimate([0, 1, 63], 1000, 30).viewers.round() == 3.0
+  }
+}
+
+test "a quiet node is named even if it has never shown the campaign" {
+  var nodes = List.filled_by(3, id => Node.new(id, Settings { ..small, campaigns: 2 }, 0))
+  nodes[0].see(0, 7, 5)
+  nodes[2].see(1, 8, 5)
+  gossip(edit nodes, [0, 1, 2], 10, 30)
+  gossip(edit nodes, [0, 1], 190, 200)
+  expect nodes[1].estimate([0], 1000, 200).gaps is [Gap { node: 2, .. }]
+}
+
 test "a window has its first millisecond, but not the current one" {
   var node = Node.new(0, small, 0)
-  for now in 10..=13 { node.see(u64(now), now) }
+  for now in 10..=13 { node.see(0, u64(now), now) }
   for length in 0..=4 {
-    expect node.estimate(length, 13).viewers.round() == F64(min(length, 3))
+    expect node.estimate([0], length, 13).viewers.round() == F64(min(length, 3))
   }
 }
 
 test "news is passed on after its node has gone quiet" {
   var nodes = cluster()
-  nodes[0].see(7, 5)
+  nodes[0].see(0, 7, 5)
   gossip(edit nodes, [0, 1], 10, 20)
   gossip(edit nodes, [1, 2], 190, 200)
-  answer = nodes[2].estimate(1000, 200)
+  answer = nodes[2].estimate([0], 1000, 200)
   expect answer.viewers.round() == 1.0
   expect answer.gaps is [Gap { node: 0, from, until: none }] and 10 <= from < 20
 }
 
 test "a restarted node gets its sketch back, and names itself for what was lost" {
   var nodes = cluster()
-  for viewer in 0..200 { nodes[0].see(u64(viewer), 5) }
+  for viewer in 0..200 { nodes[0].see(0, u64(viewer), 5) }
   gossip(edit nodes, [0, 1, 2], 10, 60)
-  before = nodes[0].estimate(1000, 60).viewers
-  nodes[0].see(999, 60)
+  before = nodes[0].estimate([0], 1000, 60).viewers
+  nodes[0].see(0, 999, 60)
   nodes[0] = Node.new(0, small, 70)
   gossip(edit nodes, [0, 1, 2], 70, 150)
   for edit node in nodes {
-    answer = node.estimate(1000, 150)
+    answer = node.estimate([0], 1000, 150)
     expect answer.viewers == before
     expect answer.gaps is [Gap { node: 0, until: some(70), .. }]
-    expect node.estimate(80, 150).gaps.is_empty()
+    expect node.estimate([0], 80, 150).gaps.is_empty()
   }
 }
 
 test "a view lasts for just as long as the longest window" {
   var node = Node.new(0, Settings { ..small, nodes: 1 }, 0)
-  node.see(7, 5)
+  node.see(0, 7, 5)
   expect node.round(1005) is none
-  expect node.estimate(1000, 1005).viewers.round() == 1.0
-  expect node.estimate(1001, 1005) fails WindowTooLong {}
+  expect node.estimate([0], 1000, 1005).viewers.round() == 1.0
+  expect node.estimate([0], 1001, 1005) fails WindowTooLong {}
   _ = node.round(1006)
   expect node.known.sketch.entry_count() == 0
 }
@@ -99,7 +123,7 @@ test "a restarted node doesn't use a stamp that its previous life may have" {
 
 test "a restarted node ignores a bulletin from before the restart, and gets a new one" {
   var nodes = cluster()
-  nodes[0].see(7, 5)
+  nodes[0].see(0, 7, 5)
   gossip(edit nodes, [0, 1], 10, 30)
 
   // This bulletin only has the latest changes, and is delayed until after the restart.
@@ -110,24 +134,24 @@ test "a restarted node ignores a bulletin from before the restart, and gets a ne
   expect nodes[1].known.coverage[0].spans.is_empty()
 
   gossip(edit nodes, [0, 1], 42, 50)
-  expect nodes[1].estimate(50, 50).viewers.round() == 1.0
+  expect nodes[1].estimate([0], 50, 50).viewers.round() == 1.0
 }
 
 test "a half-sent bulletin that's older than the longest window is replaced" {
   var nodes = cluster()
-  for viewer in 0..200 { nodes[0].see(u64(viewer), 5) }
+  for viewer in 0..200 { nodes[0].see(0, u64(viewer), 5) }
   gossip(edit nodes, [0, 1], 10, 14)
   expect nodes[1].peers[0].incoming.received > 0 and nodes[1].known.sketch.entry_count() == 0
 
-  nodes[0].see(7, 1500)
+  nodes[0].see(0, 7, 1500)
   gossip(edit nodes, [0, 1], 2000, 2005)
   expect nodes[1].known.sketch == nodes[0].known.sketch
-  expect nodes[1].estimate(1000, 2005).viewers.round() == 1.0
+  expect nodes[1].estimate([0], 1000, 2005).viewers.round() == 1.0
 }
 
 test "a peer that has pruned more recently isn't sent the whole sketch again" {
   var nodes = cluster()
-  nodes[0].see(7, 500)
+  nodes[0].see(0, 7, 500)
   gossip(edit nodes, [0, 1], 1100, 1110)
   _ = nodes[1].round(1200)
   ask = Ask { sender: 1, stamp: 1200, received: 0, lacks: nodes[1].lacks() }
@@ -171,14 +195,14 @@ test "a packet that no peer could have sent changes no answer" {
   )
 
   var node = Node.new(0, small, 0)
-  before = node.estimate(20, 20)
+  before = node.estimate([0], 20, 20)
   expect node.receive(packet, 20) fails problem
-  expect node.estimate(20, 20) == before
+  expect node.estimate([0], 20, 20) == before
 }
 
 fn packet_after_seeing(viewer: u64) -> Packet? {
   var nodes = cluster()
-  nodes[0].see(viewer, 5)
+  nodes[0].see(0, viewer, 5)
   nodes[0].receive(wire.encode_ask(Ask { sender: 1, stamp: 0, received: 0, lacks: [] }, 64), 10)
 }
 

@@ -78,7 +78,7 @@ fn Simulation.show_views(edit self) {
     @views_owed -= 1.0
     node = @rng.choice(live) else continue
     viewer = u64(@rng.below(@scenario.audience))
-    @cluster.see(node, viewer)
+    @cluster.see(node, 0, viewer)
     @views += 1
     @last_seen[viewer] = now
     @central.merge([sketch.entry_for(viewer, now, @scenario.plan.settings.precision)])
@@ -101,7 +101,7 @@ fn Simulation.compare(edit self, length: Millis) -> Comparison {
   start = max(@cluster.now - length, 0)
   var by_node = List<Estimate?>()
   for id in 0..@cluster.nodes.size {
-    by_node.push(@cluster.estimate(id, length) catch _ {
+    by_node.push(@cluster.estimate(id, [0], length) catch _ {
       panic("every window is within the horizon")
     })
   }
@@ -109,7 +109,7 @@ fn Simulation.compare(edit self, length: Millis) -> Comparison {
   Comparison {
     length,
     exact: @last_seen.count((_, seen) => seen >= start),
-    central: estimator.count_distinct(@central.ranks_since(start)),
+    central: estimator.count_distinct(@central.ranks_since([0], start)),
     by_node,
   }
 }

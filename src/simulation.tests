@@ -76,7 +76,7 @@ test "every window is counted as a list of all the views would be" (
 
       var central = Sketch.new(8)
       central.merge(viewers.map(viewer => sketch.entry_for(viewer, 0, 8)))
-      expect window.central == estimator.count_distinct(central.ranks_since(0))
+      expect window.central == estimator.count_distinct(central.ranks_since([0], 0))
     }
   }
 }

@@ -1,15 +1,31 @@
 // A sliding HyperLogLog sketch. Its entries say which bit patterns were seen and when, but not who
 // had them.
+//
+// Each campaign has its own registers, which follow those of the campaign before. So merging,
+// pruning and gossip treat all the campaigns as one long sketch, and only counting tells them
+// apart.
 import splitmix
 import ./register { Mark, Rank, Register, Time }
 
-// A sketch has 2^precision registers.
+// A sketch has 2^precision registers for each campaign.
 pub type Precision = Int where 4 <= it <= 16
+
+pub const max_campaigns = 64
+
+pub type Campaign = Int where 0 <= it < max_campaigns
+pub type CampaignCount = Int where 1 <= it <= max_campaigns
 
 pub data Entry { register: Size, mark: Mark }
 
+// Moves an entry from the first campaign's registers to the same place in this campaign's.
+pub fn Entry.in_campaign(self, campaign: Campaign, precision: Precision) -> Entry {
+  require @register < 1 << precision
+
+  Entry { register: (campaign << precision) + @register, mark: @mark }
+}
+
 // Scrambles a viewer's number. The top bits choose a register, and the run of zeros after them is
-// the rank.
+// the rank. The campaign has no part in it, so a viewer of several is counted once.
 pub fn entry_for(viewer: u64, seen: Time, precision: Precision) -> Entry {
   claim result.register < 1 << precision and result.mark.seen == seen
 
@@ -26,13 +42,21 @@ pub spec fn reflects(entries: [Entry], probe: Entry) -> Bool {
   }
 }
 
-pub type Sketch { pub readonly registers: List<Register> }
+pub type Sketch {
+  pub readonly precision: Precision,
+  pub readonly campaigns: CampaignCount,
+  pub readonly registers: List<Register>,
+}
+  claim @registers.size == @campaigns << @precision
+  claim every method {
+    @precision == old @precision and @campaigns == old @campaigns
+  }
 
-pub fn Sketch.new(precision: Precision) -> Sketch {
-  claim result.registers.size == 1 << precision
+pub fn Sketch.new(precision: Precision, campaigns: CampaignCount = 1) -> Sketch {
+  claim result.precision == precision and result.campaigns == campaigns
   claim every probe: Entry { not result.reflects(probe) }
 
-  Sketch { registers: List.filled(1 << precision, Register.new()) }
+  Sketch { precision, campaigns, registers: List.filled(campaigns << precision, Register.new()) }
 }
 
 // Whether the sketch's answers already allow for this entry, which it may not have kept.
@@ -90,13 +114,27 @@ pub fn Sketch.entries_since(self, start: Time) -> List<Entry> {
   entries
 }
 
-// The plain HyperLogLog sketch of the window that begins at `start`: each register's highest rank,
-// or 0 if it has none.
-pub fn Sketch.ranks_since(self, start: Time) -> List<Int> {
-  claim result.size == @registers.size
-  claim every at, rank in result { rank == @registers[at].rank_since(start) }
+// The plain HyperLogLog sketch of these campaigns together, in the window that begins at `start`:
+// each register's highest rank in any of them, or 0 if it has none.
+pub fn Sketch.ranks_since(self, campaigns: [Campaign], start: Time) -> List<Int> {
+  require every campaign in campaigns { campaign < @campaigns }
+  claim result.size == 1 << @precision and every rank in result { 0 <= rank <= 63 }
+  claim every probe: Entry {
+    if probe.register < result.size and probe.mark.seen == start {
+      (result[probe.register] >= probe.mark.rank)
+        == any campaign in campaigns { @reflects(probe.in_campaign(campaign, @precision)) }
+    }
+  }
 
-  @registers.map(register => register.rank_since(start))
+  var ranks = List.filled(1 << @precision, 0)
+  for campaign in campaigns {
+    first = campaign << @precision
+    for at in 0..ranks.size {
+      ranks[at] = max(ranks[at], @registers[first + at].rank_since(start))
+    }
+  }
+
+  ranks
 }
 
 fn merged(sketch: Sketch, entries: [Entry]) -> Sketch {
@@ -114,7 +152,7 @@ fn pruned(sketch: Sketch, start: Time) -> Sketch {
 }
 
 proof fn same_reflections_are_equal(a: Sketch, b: Sketch) {
-  require a.registers.size == b.registers.size
+  require a.precision == b.precision and a.campaigns == b.campaigns
   require every probe: Entry { a.reflects(probe) == b.reflects(probe) }
   claim a == b
 
@@ -149,31 +187,36 @@ pub proof fn batching_is_ignored(sketch: Sketch, entries: [Entry], cut: Size) {
 }
 
 // Forgetting old entries never changes the answer for a window that begins after them.
-pub proof fn pruning_keeps_answers(sketch: Sketch, cutoff: Time, start: Time) {
-  require cutoff <= start
-  claim pruned(sketch, cutoff).ranks_since(start) == sketch.ranks_since(start)
-
-  spec after = pruned(sketch, cutoff)
-  prove every at in 0..sketch.registers.size {
-    after.registers[at].rank_since(start) == sketch.registers[at].rank_since(start)
-  } by {
-    prove every rank: Rank {
-      after.reflects(Entry { register: at, mark: Mark { rank, seen: start } })
-        == sketch.reflects(Entry { register: at, mark: Mark { rank, seen: start } })
-    }
-  }
+pub proof fn pruning_keeps_answers(
+  sketch: Sketch,
+  campaigns: [Campaign],
+  cutoff: Time,
+  start: Time,
+) {
+  require cutoff <= start and every campaign in campaigns { campaign < sketch.campaigns }
+  claim pruned(sketch, cutoff).ranks_since(campaigns, start) == sketch.ranks_since(campaigns, start)
 }
 
 // Discarding outdone entries never changes an answer: each register gives the highest rank of all
-// the entries that it was ever given for the window.
-pub proof fn discarding_keeps_answers(precision: Precision, entries: [Entry], probe: Entry) {
-  require every entry in entries { entry.register < 1 << precision }
+// the entries that it was ever given for the window, in any of the campaigns and in no other.
+pub proof fn discarding_keeps_answers(
+  precision: Precision,
+  count: CampaignCount,
+  entries: [Entry],
+  campaigns: [Campaign],
+  probe: Entry,
+) {
+  require every entry in entries { entry.register < count << precision }
+  require every campaign in campaigns { campaign < count }
   require probe.register < 1 << precision
-  claim (merged(Sketch.new(precision), entries).ranks_since(probe.mark.seen)[probe.register]
-      >= probe.mark.rank)
-    == any entry in entries {
-      entry.register == probe.register
-        and entry.mark.seen >= probe.mark.seen
-        and entry.mark.rank >= probe.mark.rank
+
+  spec sketch = merged(Sketch.new(precision, count), entries)
+  claim (sketch.ranks_since(campaigns, probe.mark.seen)[probe.register] >= probe.mark.rank)
+    == any campaign in campaigns {
+      any entry in entries {
+        entry.register == (campaign << precision) + probe.register
+          and entry.mark.seen >= probe.mark.seen
+          and entry.mark.rank >= probe.mark.rank
+      }
     }
 }

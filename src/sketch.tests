@@ -31,11 +31,29 @@ test "a window has the ranks of a plain HyperLogLog" (views: List<(u8, u8)>, sta
     expected[entry.register] = max(expected[entry.register], entry.mark.rank)
   }
 
-  expect pruned(merged(Sketch.new(4), entries), start).ranks_since(start) == expected
+  expect pruned(merged(Sketch.new(4), entries), start).ranks_since([0], start) == expected
 }
 
 test "a sketch of many viewers stays small" {
   var sketch = Sketch.new(6)
   for viewer in 0..50_000 { sketch.merge([entry_for(u64(viewer), viewer, 6)]) }
   expect 64 <= sketch.entry_count() <= 64 * 8
+}
+
+type OneOfThree = Int where 0 <= it < 3
+
+test "campaigns together have the ranks of one campaign that had all their views" (
+  views: List<(OneOfThree, u8, u8)>,
+  chosen: List<OneOfThree>,
+  start: u8,
+) {
+  var apart = Sketch.new(4, 3), together = Sketch.new(4)
+  for (campaign, viewer, seen) in views {
+    entry = entry_for(viewer, seen, 4)
+    apart.merge([entry.in_campaign(campaign, 4)])
+    if chosen.has(campaign) { together.merge([entry]) }
+  }
+
+  campaigns = chosen.map(campaign => Campaign(campaign))
+  expect apart.ranks_since(campaigns, start) == together.ranks_since([0], start)
 }
