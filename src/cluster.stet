@@ -25,7 +25,7 @@ pub type Cluster {
   pub readonly now: Time = 0,
   pub readonly nodes: List<Node?>,  // A node is none while it's down.
   pub readonly network: Network,
-  // Every view that a node has had, and every bulletin that one has made.
+  // Every view, even at a node that was down, and every bulletin that a node has made.
   views: ProofOnly<Views> = proof_only(Views { list: [] }),
   made: ProofOnly<List<Made>> = proof_only([]),
 }
@@ -71,6 +71,7 @@ pub fn Cluster.live_nodes(self) -> List<NodeId> {
   live
 }
 
+// A view at a node that's down still happens, but no node has it.
 pub fn Cluster.see(edit self, id: NodeId, campaign: Campaign, viewer: u64) {
   require campaign < @plan.settings.campaigns
   spec precision = old @plan.settings.precision
@@ -81,8 +82,7 @@ pub fn Cluster.see(edit self, id: NodeId, campaign: Campaign, viewer: u64) {
 
   claim @views.list == old @views.list + [view]
 
-  edit node = @nodes[id] else panic("a node that's down has no viewers")
-  node.see(campaign, viewer, @now)
+  if edit @nodes[id] is some(node) { node.see(campaign, viewer, @now) }
   prove every other, slot in @nodes {
     if slot is some(live) { live.is_true_to(@views.and_then(view)) }
   } by {
@@ -101,8 +101,8 @@ pub fn Cluster.estimate(edit self, id: NodeId, campaigns: [Campaign], length: Mi
 
   claim if succeeds { (result is none) == (@nodes[id] is none) }
 
-  // The count is of ranks that allow for just the views of these campaigns that the nodes really
-  // had in the window, apart from those in the grace and those of a node that's named.
+  // The count is of ranks that allow for just the views of these campaigns that really happened
+  // in the window, apart from those in the grace and those of a node that's named.
   spec window = estimate.recent(old @now, length, old @plan.settings.grace)
   claim if succeeds and result is some(answer) and @nodes[id] is some(node) {
     identical(

@@ -16,7 +16,7 @@ pub data News { node: NodeId, span: Span }
 
 pub data Bulletin { entries: List<Entry> = [], news: List<News> = [] }
 
-// A view that a node really had. Only claims use this, since no node keeps its views.
+// A view that really happened at a node. Only claims use this, since no node keeps its views.
 pub data View { node: NodeId, entry: Entry }
 
 // Any number of views, even more than a program could hold.

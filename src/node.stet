@@ -84,7 +84,7 @@ pub spec fn Node.first_free_stamp(self, to: Int) -> Int {
   max(@now, 1 + (@peers.get(to)?.outgoing?.stamp else @started))
 }
 
-// Whether all that the node holds is true to these views, which are all that any node has had. Its
+// Whether all that the node holds is true to these views, which are all that there have been. Its
 // own news is about to cover the current millisecond, so it has to be holding its views from that.
 pub spec fn Node.is_true_to(self, views: Views) -> Bool {
   @known.is_true_to(views)

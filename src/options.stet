@@ -8,7 +8,7 @@ import ./knowledge { NodeCount, NodeId }
 import ./network { Conditions, Percent, Split }
 import ./node { Settings }
 import ./report
-import ./simulation { Scenario }
+import ./simulation { MadeUp, Scenario }
 import ./sketch { Precision }
 import ./wire { Budget }
 
@@ -118,8 +118,7 @@ pub fn Options.scenario(self) -> Scenario {
     duration: @duration.ms(),
     report_every: @every.ms(),
     windows,
-    views_per_second: @rate,
-    audience: @audience,
+    traffic: :made_up(MadeUp { views_per_second: @rate, audience: @audience }),
   }
 }
 

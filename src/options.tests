@@ -35,7 +35,6 @@ test "each option reaches the scenario, and the longest window is the one that's
     duration: 9000,
     report_every: 2000,
     windows: [4000, 7000, 5000],
-    views_per_second: 11,
-    audience: 12,
+    traffic: :made_up(MadeUp { views_per_second: 11, audience: 12 }),
   }
 }

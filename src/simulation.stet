@@ -1,11 +1,21 @@
-// Shows made-up viewers to a cluster, and compares its estimates with exact counts.
+// Shows made-up or logged views to a cluster, and compares its estimates with exact counts.
 import math { tau }
 import random
 import ./cluster { Cluster, Plan }
 import ./estimate { Estimate, Millis }
 import ./estimator
+import ./knowledge { NodeId }
 import ./register { Time }
-import ./sketch { Sketch }
+import ./sketch { Campaign, Sketch }
+import ./view_log { LoggedView, ViewLog }
+
+// Views of one campaign, whose viewers are drawn from an audience of this size.
+pub data MadeUp { views_per_second: u32, audience: Int } where audience > 0
+
+pub type Traffic = made_up(MadeUp) | logged(ViewLog)
+
+// The viewers of any of these campaigns. Made-up traffic has no label.
+pub data Reach { label: Text?, campaigns: List<Campaign> }
 
 pub data Scenario {
   plan: Plan,
@@ -13,11 +23,12 @@ pub data Scenario {
   duration: Millis,
   report_every: Millis,
   windows: List<Millis>,
-  views_per_second: u32,
-  audience: Int,  // how many viewers there are to choose from
-} where report_every > 0 and audience > 0 and windows.all(length => length <= plan.settings.horizon)
+  traffic: Traffic,
+  reaches: List<Reach> = [Reach { label: none, campaigns: [0] }],
+} where report_every > 0 and windows.all(length => length <= plan.settings.horizon)
 
 pub data Comparison {
+  label: Text? = none,
   length: Millis,
   exact: Int,
   // The estimate of one sketch that was given every view, which has no error from gossip.
@@ -36,18 +47,20 @@ pub type Simulation {
   rng: random.Rng,
   views_owed: F64 = 0.0,
   pub readonly views: Int = 0,
-  last_seen: Map<u64, Time> = Map(),
+  last_seen: List<Map<u64, Time>>,  // for each campaign
   central: Sketch,
 }
 
 // The viewers and the network draw from separate streams, so that a change to the network's
 // conditions leaves the viewers as they were.
 pub fn Simulation.new(scenario: Scenario) -> Simulation {
+  settings = scenario.plan.settings
   Simulation {
     scenario,
     cluster: Cluster.new(scenario.plan, random.stream(scenario.seed, 0)),
     rng: random.stream(scenario.seed, 1),
-    central: Sketch.new(scenario.plan.settings.precision),
+    last_seen: List.filled(settings.campaigns, Map()),
+    central: Sketch.new(settings.precision, settings.campaigns),
   }
 }
 
@@ -62,54 +75,102 @@ pub fn Simulation.next_report(edit self) -> Report? {
   }
 
   var windows = List<Comparison>()
-  for length in copy @scenario.windows { windows.push(@compare(length)) }
+  for reach in copy @scenario.reaches {
+    for length in copy @scenario.windows { windows.push(@compare(reach, length)) }
+  }
+
   Report { at, windows }
 }
 
-// Each view goes to any node that's up. If none is, there's no view.
 fn Simulation.show_views(edit self) {
+  match @scenario.traffic {
+    :made_up(made_up) => @make_up_views(made_up)
+    :logged(_) => @replay_views()
+  }
+}
+
+fn Simulation.replay_views(edit self) {
+  while @next_logged_view() is some(view) and view.time == @cluster.now {
+    @show(view.node, view.campaign, view.viewer)
+  }
+}
+
+fn Simulation.next_logged_view(self) -> LoggedView? {
+  :logged(log) = @scenario.traffic else return none
+  log.views.get(@views)
+}
+
+// Each view goes to any node that's up. If none is, there's no view.
+fn Simulation.make_up_views(edit self, made_up: MadeUp) {
   now = @cluster.now
   swell = 1.0 + 0.5 * (tau * F64(now % wave_ms) / F64(wave_ms)).sin()
-  @views_owed += swell * F64(@scenario.views_per_second) / 1000.0
+  @views_owed += swell * F64(made_up.views_per_second) / 1000.0
   if @views_owed < 1.0 { return }
 
   live = @cluster.live_nodes()
   while @views_owed >= 1.0 {
     @views_owed -= 1.0
     node = @rng.choice(live) else continue
-    viewer = u64(@rng.below(@scenario.audience))
-    @cluster.see(node, 0, viewer)
-    @views += 1
-    @last_seen[viewer] = now
-    @central.merge([sketch.entry_for(viewer, now, @scenario.plan.settings.precision)])
+    @show(node, 0, u64(@rng.below(made_up.audience)))
   }
+}
+
+fn Simulation.show(edit self, node: NodeId, campaign: Campaign, viewer: u64) {
+  (now, precision) = (@cluster.now, @scenario.plan.settings.precision)
+  @cluster.see(node, campaign, viewer)
+  @views += 1
+  @last_seen[campaign][viewer] = now
+  @central.merge([sketch.entry_for(viewer, now, precision).in_campaign(campaign, precision)])
 }
 
 fn Simulation.forget_old_viewers(edit self) {
   // No viewer is dropped from the longest window, and none is added.
-  claim every viewer, seen in old @last_seen {
-    if seen >= @cluster.now - @scenario.plan.settings.horizon { @last_seen.get(viewer) == seen }
+  claim @last_seen.size == old @last_seen.size
+  claim every campaign, viewers in old @last_seen {
+    every viewer, seen in viewers {
+      if seen >= @cluster.now - @scenario.plan.settings.horizon {
+        @last_seen[campaign].get(viewer) == seen
+      }
+    }
   }
 
-  claim every viewer, seen in @last_seen { (old @last_seen).get(viewer) == seen }
+  claim every campaign, viewers in @last_seen {
+    every viewer, seen in viewers { (old @last_seen)[campaign].get(viewer) == seen }
+  }
 
   (now, horizon) = (@cluster.now, @scenario.plan.settings.horizon)
-  if now % (horizon + 1) == 0 { @last_seen.retain((_, seen) => seen >= now - horizon) }
+  if now % (horizon + 1) != 0 { return }
+  for edit viewers in @last_seen { viewers.retain((_, seen) => seen >= now - horizon) }
 }
 
-fn Simulation.compare(edit self, length: Millis) -> Comparison {
+fn Simulation.exact_count(self, campaigns: [Campaign], start: Time) -> Int {
+  // One campaign has each viewer once already.
+  if campaigns is [only] { return @last_seen[only].count((_, seen) => seen >= start) }
+
+  var reached = Set<u64>()
+  for campaign in campaigns {
+    for viewer, seen in @last_seen[campaign] {
+      if seen >= start { reached.add(viewer) }
+    }
+  }
+
+  reached.size
+}
+
+fn Simulation.compare(edit self, reach: Reach, length: Millis) -> Comparison {
   start = max(@cluster.now - length, 0)
   var by_node = List<Estimate?>()
   for id in 0..@cluster.nodes.size {
-    by_node.push(@cluster.estimate(id, [0], length) catch _ {
+    by_node.push(@cluster.estimate(id, reach.campaigns, length) catch _ {
       panic("every window is within the horizon")
     })
   }
 
   Comparison {
+    label: reach.label,
     length,
-    exact: @last_seen.count((_, seen) => seen >= start),
-    central: estimator.count_distinct(@central.ranks_since([0], start)),
+    exact: @exact_count(reach.campaigns, start),
+    central: estimator.count_distinct(@central.ranks_since(reach.campaigns, start)),
     by_node,
   }
 }

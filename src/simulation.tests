@@ -12,8 +12,7 @@ fn scenario_for(plan: Plan) -> Scenario {
     duration: 5500,
     report_every: 1000,
     windows: [1000, 2000],
-    views_per_second: 1000,
-    audience: 1_000_000_000_000,
+    traffic: :made_up(MadeUp { views_per_second: 1000, audience: 1_000_000_000_000 }),
   }
 }
 
@@ -48,8 +47,7 @@ fn brief_scenario(horizon: Tiny, audience: Int, seed: Int) -> Scenario {
     duration: 40,
     report_every: 1,
     windows: List.filled_by(horizon, shorter => horizon - shorter),
-    views_per_second: 2500,
-    audience,
+    traffic: :made_up(MadeUp { views_per_second: 2500, audience }),
   }
 }
 
@@ -59,7 +57,8 @@ test "every window is counted as a list of all the views would be" (
   is_vast: Bool,
   seed: Int,
 ) {
-  scenario = brief_scenario(horizon, if is_vast { 1_000_000_000_000 } else { audience }, seed)
+  choices = if is_vast { 1_000_000_000_000 } else { audience }
+  scenario = brief_scenario(horizon, choices, seed)
   var simulation = Simulation.new(scenario), views = List<(u64, Time)>()
 
   // This draws what the simulation does: a node, and then a viewer.
@@ -67,7 +66,7 @@ test "every window is counted as a list of all the views would be" (
   while simulation.next_report() is some(report) {
     while views.size < simulation.views {
       _ = rng.choice([0, 1, 2])
-      views.push((u64(rng.below(scenario.audience)), report.at - 1))
+      views.push((u64(rng.below(choices)), report.at - 1))
     }
 
     for window in report.windows {
@@ -84,13 +83,17 @@ test "every window is counted as a list of all the views would be" (
 test "old viewers are forgotten" {
   var simulation = Simulation.new(brief_scenario(5, 1_000_000_000_000, 1))
   while simulation.next_report() is some(report) {
-    expect simulation.last_seen.all((_, seen) => seen >= report.at - 10)
+    expect simulation.last_seen[0].all((_, seen) => seen >= report.at - 10)
   }
 }
 
 test "a small audience is counted once, however often it comes back" {
   conditions = Conditions { repeats: 100, max_delay: 5 }
-  scenario = Scenario { ..scenario_for(Plan { settings, interval: 10, conditions }), audience: 4 }
+  scenario = Scenario {
+    ..scenario_for(Plan { settings, interval: 10, conditions }),
+    traffic: :made_up(MadeUp { views_per_second: 1000, audience: 4 }),
+  }
+
   for report in reports_of(scenario) {
     for window in report.windows {
       expect window.exact == 4
@@ -148,6 +151,97 @@ test "a long grace doesn't let a short window be far off and name nobody" {
     window = report.windows[0]
     for answer in window.by_node.filter_map(by_node => by_node) {
       expect not answer.gaps.is_empty() or answer.viewers > 0.85 * window.central
+    }
+  }
+}
+
+type Few = Int where 0 <= it < 3
+type Early = Int where 0 <= it < 45
+
+data Row { time: Early, node: Few, campaign: Few, viewer: Tiny }
+
+// One view of each campaign after the run's end gives them their numbers.
+fn log_of(rows: [Row]) -> ViewLog {
+  lines = rows.map(row => "{row.time},{row.node},c{row.campaign},{row.viewer}\n").join("")
+  view_log.parse(lines + "9000,0,c0,1\n9000,0,c1,1\n9000,0,c2,1", 3) catch e { panic("{e}") }
+}
+
+fn plain_count(rows: [Row]) -> F64 {
+  var ranks = List.filled(16, 0)
+  for row in rows {
+    entry = sketch.entry_for(u64(row.viewer), 0, 4)
+    ranks[entry.register] = max(ranks[entry.register], entry.mark.rank)
+  }
+
+  estimator.count_distinct(ranks)
+}
+
+// Every combination of three campaigns, with node 2 down for a while.
+fn replay_of(rows: [Row], horizon: Millis, grace: Millis, down: Span, seed: Int) -> Scenario {
+  combinations: List<List<Campaign>> = [[0], [1], [2], [0, 1], [2, 0], [1, 2], [0, 1, 2]]
+  Scenario {
+    plan: Plan {
+      settings: Settings { nodes: 3, precision: 4, horizon, grace, budget: 64, campaigns: 3 },
+      interval: 1,
+      conditions: Conditions { loss: 10, repeats: 20 },
+      crashes: [Crash { node: 2, during: down }],
+    },
+    seed,
+    duration: 40,
+    report_every: 1,
+    windows: [horizon, 3],
+    traffic: :logged(log_of(rows)),
+    reaches: combinations.map(campaigns => Reach { label: "{campaigns}", campaigns }),
+  }
+}
+
+test "every combination in a log is counted as a list of all its views would be" (
+  rows: List<Row>,
+  horizon: Tiny,
+  crashes_at: Early,
+  seed: Int,
+) {
+  set_time_limit(120s)
+  down = Span { from: crashes_at, until: crashes_at + 5 }
+  scenario = replay_of(rows, horizon + 2, 0, down, seed)
+  var simulation = Simulation.new(scenario)
+  while simulation.next_report() is some(report) {
+    expect simulation.views == rows.count(row => row.time < report.at)
+    expect report.windows.size == 14
+    for at, window in report.windows {
+      reach = scenario.reaches[at / 2]
+      expect (window.label, window.length) == (reach.label, scenario.windows[at % 2])
+      counted = rows.filter(row => {
+        reach.campaigns.has(row.campaign) and report.at - window.length <= row.time < report.at
+      })
+
+      expect window.exact == Set.of(counted.map(row => row.viewer)).size
+      expect window.central == plain_count(counted)
+
+      // No node has a view that came to one that was down.
+      most = plain_count(counted.filter(row => row.node != 2 or not down.has(row.time)))
+      expect window.by_node.all(answer => (answer?.viewers else 0.0) <= most)
+    }
+  }
+}
+
+test "once the news is in, each node counts a combination as one campaign, and names a crash" (
+  rows: List<Row>,
+  is_in_window: Bool,
+  seed: Int,
+) {
+  set_time_limit(120s)
+  down = if is_in_window { Span { from: 0, until: 20 } } else { Span { from: 800, until: 900 } }
+  scenario = Scenario { ..replay_of(rows, 600, 60, down, seed), duration: 600, report_every: 600 }
+  windows = reports_of(scenario)[0].windows
+  for at, reach in scenario.reaches {
+    had = rows.filter(row => {
+      reach.campaigns.has(row.campaign) and (row.node != 2 or not down.has(row.time))
+    })
+
+    for answer in windows[2 * at].by_node {
+      expect answer?.viewers == plain_count(had)
+      expect answer?.gaps.map(gap => Int(gap.node)) == if is_in_window { [2] } else { List<Int>() }
     }
   }
 }
