@@ -4,6 +4,12 @@ import io
 import ./options { Options }
 import ./report { Summary }
 import ./simulation { Scenario, Simulation }
+import ./view_log { BadLog, ViewLog }
+
+fn read_log(chosen: Options) -> ViewLog? {
+  file = try chosen.log
+  view_log.parse(io.read(file.path()), chosen.nodes)
+}
 
 fn run(scenario: Scenario) {
   io.write_stdout(report.introduction(scenario))
@@ -18,7 +24,14 @@ fn run(scenario: Scenario) {
 
 fn main() -> u8 {
   chosen = cli.read<Options>("audience") catch e { return cli.report(e) }
-  scenario = chosen.scenario() catch mistake {
+  log = read_log(chosen) catch e {
+    return match e {
+      io.Error(reason) => io.report(2, "audience: the log can't be read: {reason}")
+      BadLog(problem) => io.report(2, "audience: {problem.message()}")
+    }
+  }
+
+  scenario = chosen.scenario(log) catch mistake {
     return cli.report(cli.invalid("audience", mistake.message))
   }
 

@@ -1,5 +1,5 @@
 // These tests run the real main on a simulated machine.
-import server/scenarios { CommandResult, run_command, start_command }
+import server/scenarios { CommandResult, run_command, start_command, write_file }
 
 fn with_tool(scene: fn()) { scenarios.run(main, autostart: false, scene) }
 
@@ -77,6 +77,7 @@ test "a mistake in the options is explained" with scenarios {
     ("--delay 1500us", "whole number of milliseconds"),
     ("--budget 63", "--budget"),
     ("--nodes 257", "--nodes"),
+    ("--log missing.csv", "can't be read"),
   )
 
   with_tool(() => {
@@ -91,5 +92,79 @@ test "a reader that goes away ends the run with 141" with scenarios {
     process = start_command(short)
     process.close_output()
     expect process.wait_for_exit(1m) == 141
+  })
+}
+
+// Runs the command with `log` in a file, which --log names.
+fn replay(log: Str, arguments: Str) -> CommandResult {
+  write_file("views.csv", log)
+  run_command("--log views.csv {arguments}")
+}
+
+test "a log's campaigns are each reported, until the second after its last view" with scenarios {
+  with_tool(() => {
+    log = "time,node,campaign,viewer\n4000,0,shoes,11\n500,0,shoes,11\n900,0,hats,11\n\n"
+      + "1500,0,shoes,12\n3200,0,shoes,13\n2000,0,hats,14\n"
+    result = replay(log, "--nodes 1 --calm --window 2s --window 20s")
+    expect result.exit_code == 0 and result.stderr == ""
+    expect result.stdout.lines() == [
+      "1 node, with sketches of 1,024 registers and a standard error of 3.3%.",
+      "They gossip every 100ms, in packets of up to 1,200 bytes.",
+      "The network loses 10% of packets, repeats 5%, and takes up to 40ms.",
+      "",
+      "At 5s                       viewers  error  missing news",
+      "  hats, last 2s    exact          0",
+      "                   central        0      -",
+      "                   node 0         0      -",
+      "  hats, last 20s   exact          2",
+      "                   central        2   0.0%",
+      "                   node 0         2   0.0%",
+      "  shoes, last 2s   exact          2",
+      "                   central        2   0.0%",
+      "                   node 0         2   0.0%",
+      "  shoes, last 20s  exact          3",
+      "                   central        3   0.0%",
+      "                   node 0         3   0.0%",
+      "",
+      "Estimates              count  mean error  worst error",
+      "  by a central sketch      3        0.0%         0.0%",
+      "  that name nobody         3        0.0%         0.0%",
+      "  that name a node         0",
+      "",
+      "6 views, 0 packets: 0 lost, 0 repeated, 0 stopped by a split.",
+      "The packets had 0 bytes in all, and the largest had 0.",
+    ]
+  })
+}
+
+test "the usual faults fit a log's run, and later views aren't totalled" with scenarios {
+  with_tool(() => {
+    log = "5999,0,a,1\n6000,1,a,2\n9999,0,a,3\n"
+    whole = replay(log, "--nodes 2").stdout
+    expect whole.contains("From 2.5s to 4s, node 0 is split") and whole.contains("From 5.5s to 7s")
+    expect whole.contains("\n3 views,")
+    expect replay(log, "--nodes 2 --duration 6s").stdout.contains("\n1 view,")
+  })
+}
+
+test "a bad log, or an option that can't go with it, is refused" with scenarios {
+  good = "100,0,shoes,1\n200,1,hats,2\n"
+  (log, arguments, reason) = each(
+    (
+      "time,node,campaign,viewer\n100,0,shoes,1\n\n9000,3,shoes,2\n200,0,shoes\n",
+      "--nodes 3 --duration 1s",
+      "line 4",
+    ),
+    ("time,node,campaign,viewer\n", "", "has no views"),
+    (List.filled_by(65, at => "0,0,c{at},7\n").join(""), "", "has 65 campaigns"),
+    (good, "--rate 2000", "--rate can't go with --log"),
+    (good, "--audience 500000", "--audience can't go with --log"),
+    (good, "--crash 0@2s..3s", "begins after the run has ended"),
+  )
+
+  with_tool(() => {
+    result = replay(log, arguments)
+    expect result.exit_code == 2 and result.stdout == ""
+    expect result.stderr.contains(reason) and result.stderr.lines().size == 1
   })
 }

@@ -8,8 +8,9 @@ import ./knowledge { NodeCount, NodeId }
 import ./network { Conditions, Percent, Split }
 import ./node { Settings }
 import ./report
-import ./simulation { MadeUp, Scenario }
+import ./simulation { MadeUp, Reach, Scenario, Traffic }
 import ./sketch { Precision }
+import ./view_log { ViewLog }
 import ./wire { Budget }
 
 type Wait = Duration where it >= 0s and is_whole_ms(it), "has to be a whole number of milliseconds"
@@ -21,27 +22,30 @@ type Audience = Int where it >= 1
 
 fn is_whole_ms(length: Duration) -> Bool { length.micros() % 1000 == 0 }
 
-// Simulates bidding nodes that count a campaign's viewers by gossip, and compares their estimates
+// Simulates bidding nodes that count campaigns' viewers by gossip, and compares their estimates
 // with exact counts. Without --split, --crash or --calm, a run has one split and one crash.
 pub data Options {
-  nodes: NodeCount = 5,          // how many nodes, which are numbered from 0
-  duration: Length = 3m,         // how long to simulate
-  every: Length = 30s,           // how often to report
-  window: List<Length>,          // a window to count over (20s and 1m if there's none)
-  rate: u32 = 2000,              // views per second, over all nodes
-  audience: Audience = 500_000,  // how many viewers there are
-  precision: Precision = 10,     // a sketch has 2^N registers
-  budget: Budget = 1200,         // the most bytes in a packet
-  interval: Length = 100ms,      // the time between a node's rounds of gossip
-  grace: Wait = 3s,              // how late news may be, up to a tenth of the window
-  loss: Percent = 10,            // the percentage of packets that are lost
-  repeats: Percent = 5,          // the percentage of packets that arrive twice
-  delay: Length = 40ms,          // the longest that a packet takes
-  split: List<Outage>,           // cut some nodes off from the rest, as in 0,1@45s..1m10s
-  crash: List<Outage>,           // stop some nodes and restart them, as in 4@1m40s..2m
-  calm: Bool,                    // have no split and no crash
-  seed: Int = 1,                 // the same seed gives the same run
+  nodes: NodeCount = 5,       // how many nodes, which are numbered from 0
+  log: cli.File?,             // replay this file's views, each a line of time,node,campaign,viewer
+  duration: Length?,          // how long to simulate (3m by default, or to the end of the log)
+  every: Length = 30s,        // how often to report
+  window: List<Length>,       // a window to count over (20s and 1m if there's none)
+  rate: u32?,                 // made-up views per second, over all nodes (2000 by default)
+  audience: Audience?,        // how many made-up viewers there are (500000 by default)
+  precision: Precision = 10,  // a sketch has 2^N registers
+  budget: Budget = 1200,      // the most bytes in a packet
+  interval: Length = 100ms,   // the time between a node's rounds of gossip
+  grace: Wait = 3s,           // how late news may be, up to a tenth of the window
+  loss: Percent = 10,         // the percentage of packets that are lost
+  repeats: Percent = 5,       // the percentage of packets that arrive twice
+  delay: Length = 40ms,       // the longest that a packet takes
+  split: List<Outage>,        // cut some nodes off from the rest, as in 0,1@45s..1m10s
+  crash: List<Outage>,        // stop some nodes and restart them, as in 4@1m40s..2m
+  calm: Bool,                 // have no split and no crash
+  seed: Int = 1,              // the same seed gives the same run
 }
+  where log is none or rate is none, "--rate can't go with --log",
+    log is none or audience is none, "--audience can't go with --log"
 
 pub Options is cli.Cli {
   split as "--split NODES@FROM..UNTIL", crash as "--crash NODES@FROM..UNTIL"
@@ -81,8 +85,10 @@ pub table Mistake | message: LogLine {
   not_calm        | "--calm can't go with --split or --crash"
 }
 
-pub fn Options.scenario(self) -> Scenario {
-  @check_outages()
+// `log` is what was read from the file that --log names.
+pub fn Options.scenario(self, take log: ViewLog?) -> Scenario {
+  duration = @duration?.ms() else log?.end() else 180_000
+  @check_outages(duration)
   windows: List<Millis> = if @window.is_empty() {
     [20_000, 60_000]
   } else {
@@ -90,7 +96,7 @@ pub fn Options.scenario(self) -> Scenario {
   }
 
   horizon = windows.max() else panic("there's a window")
-  (splits, crashes) = @outages()
+  (splits, crashes) = @outages(duration)
   plan = Plan {
     settings: Settings {
       nodes: @nodes,
@@ -98,6 +104,7 @@ pub fn Options.scenario(self) -> Scenario {
       horizon,
       grace: @grace.ms(),
       budget: @budget,
+      campaigns: log?.campaigns.size else 1,
     },
     interval: @interval.ms(),
     conditions: Conditions {
@@ -112,21 +119,35 @@ pub fn Options.scenario(self) -> Scenario {
     })),
   }
 
+  reaches = reaches_in(log)
   Scenario {
     plan,
     seed: @seed,
-    duration: @duration.ms(),
+    duration,
     report_every: @every.ms(),
     windows,
-    traffic: :made_up(MadeUp { views_per_second: @rate, audience: @audience }),
+    traffic: @traffic(log),
+    reaches,
   }
 }
 
-fn Options.check_outages(self) {
+fn Options.traffic(self, take log: ViewLog?) -> Traffic {
+  match take log {
+    some(views) => :logged(views)
+    none => :made_up(MadeUp { views_per_second: @rate else 2000, audience: @audience else 500_000 })
+  }
+}
+
+fn reaches_in(log: ViewLog?) -> List<Reach> {
+  names = log?.campaigns else return [Reach { label: none, campaigns: [0] }]
+  List.filled_by(names.size, at => Reach { label: names[at], campaigns: [at] })
+}
+
+fn Options.check_outages(self, duration: Millis) {
   for outage in @split + @crash {
     if @calm { fail Mistake.not_calm }
     if outage.nodes.any(id => id >= @nodes) { fail Mistake.unknown_node }
-    if outage.during.from > @duration.ms() { fail Mistake.starts_too_late }
+    if outage.during.from > duration { fail Mistake.starts_too_late }
   }
 
   if @split.any(split => split.nodes.size == @nodes) { fail Mistake.nothing_to_cut }
@@ -134,19 +155,19 @@ fn Options.check_outages(self) {
 
 // The splits and the crashes. By default, the first half of the nodes is cut off, and later the
 // last node crashes.
-fn Options.outages(self) -> (List<Outage>, List<Outage>) {
+fn Options.outages(self, duration: Millis) -> (List<Outage>, List<Outage>) {
   if @calm or not @split.is_empty() or not @crash.is_empty() { return (@split, @crash) }
 
   first_half = List.filled_by(@nodes / 2, id => NodeId(id))
   splits: List<Outage> = if first_half.is_empty() {
     []
   } else {
-    [Outage { nodes: first_half, during: @part_of_run(25, 40) }]
+    [Outage { nodes: first_half, during: part_of_run(duration, 25, 40) }]
   }
 
-  (splits, [Outage { nodes: [@nodes - 1], during: @part_of_run(55, 70) }])
+  (splits, [Outage { nodes: [@nodes - 1], during: part_of_run(duration, 55, 70) }])
 }
 
-fn Options.part_of_run(self, from: Percent, until: Percent) -> Span {
-  Span { from: @duration.ms() * from / 100, until: (@duration.ms() * until).ceil_div(100) }
+fn part_of_run(duration: Millis, from: Percent, until: Percent) -> Span {
+  Span { from: duration * from / 100, until: (duration * until).ceil_div(100) }
 }

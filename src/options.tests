@@ -1,6 +1,7 @@
 test "each option reaches the scenario, and the longest window is the one that's supported" {
   options = Options {
     nodes: 3,
+    log: none,
     duration: 9s,
     every: 2s,
     window: [4s, 7s, 5s],
@@ -19,7 +20,7 @@ test "each option reaches the scenario, and the longest window is the one that's
     seed: 22,
   }
 
-  expect options.scenario() == Scenario {
+  expect options.scenario(none) == Scenario {
     plan: Plan {
       settings: Settings { nodes: 3, precision: 6, horizon: 7000, grace: 14, budget: 77 },
       interval: 13,

@@ -41,12 +41,17 @@ pub fn comparisons(report: Report) -> Text {
     ["At {duration(report.at)}", "", "viewers", "error", "missing news"],
   ]
   for window in report.windows {
-    rows.push(["  last {duration(window.length)}", "exact", window.exact.with_commas()])
+    rows.push(["  {title(window)}", "exact", window.exact.with_commas()])
     rows.push(count_row("central", window.central, window.exact))
     for id, answer in window.by_node { rows.push(node_row("node {id}", answer, window.exact)) }
   }
 
   unicode.format_table(rows, [:left, :left, :right, :right, :left])
+}
+
+fn title(window: Comparison) -> Text {
+  last = "last {duration(window.length)}"
+  if window.label is some(label) { "{label}, {last}" } else { last }
 }
 
 fn node_row(name: Str, answer: Estimate?, exact: Int) -> List<Text> {
