@@ -1,7 +1,7 @@
 // Runs the simulation that the command line describes, and prints each report as it's made.
 import cli
 import io
-import ./options { Options }
+import ./options { BadReach, Mistake, Options }
 import ./report { Summary }
 import ./simulation { Scenario, Simulation }
 import ./view_log { BadLog, ViewLog }
@@ -31,8 +31,13 @@ fn main() -> u8 {
     }
   }
 
-  scenario = chosen.scenario(log) catch mistake {
-    return cli.report(cli.invalid("audience", mistake.message))
+  scenario = chosen.scenario(log) catch e {
+    message = match e {
+      Mistake(mistake) => mistake.message
+      BadReach(problem) => problem.message()
+    }
+
+    return cli.report(cli.invalid("audience", message))
   }
 
   run(scenario) catch e {

@@ -78,6 +78,7 @@ test "a mistake in the options is explained" with scenarios {
     ("--budget 63", "--budget"),
     ("--nodes 257", "--nodes"),
     ("--log missing.csv", "can't be read"),
+    ("--reach shoes", "--reach needs --log"),
   )
 
   with_tool(() => {
@@ -137,6 +138,29 @@ test "a log's campaigns are each reported, until the second after its last view"
   })
 }
 
+test "--reach reports just those combinations, as they were typed, and sums them all up"
+    with scenarios {
+  with_tool(() => {
+    log = "1,0,shoes,1\n2,0,shoes,2\n3,0,-hats,2\n4,0,-hats,3\n5,0,cars,4\n"
+    result = replay(log, "--nodes 1 --calm --window 2s --reach shoes+-hats+shoes --reach -hats")
+    expect result.exit_code == 0
+    expect result.stdout.lines()[4..14] == [
+      "At 1s                                  viewers  error  missing news",
+      "  shoes+-hats+shoes, last 2s  exact          3",
+      "                              central        3   0.0%",
+      "                              node 0         3   0.0%",
+      "  -hats, last 2s              exact          2",
+      "                              central        2   0.0%",
+      "                              node 0         2   0.0%",
+      "",
+      "Estimates              count  mean error  worst error",
+      "  by a central sketch      2        0.0%         0.0%",
+    ]
+
+    expect result.stdout.contains("\n5 views,")
+  })
+}
+
 test "the usual faults fit a log's run, and later views aren't totalled" with scenarios {
   with_tool(() => {
     log = "5999,0,a,1\n6000,1,a,2\n9999,0,a,3\n"
@@ -159,6 +183,10 @@ test "a bad log, or an option that can't go with it, is refused" with scenarios 
     (List.filled_by(65, at => "0,0,c{at},7\n").join(""), "", "has 65 campaigns"),
     (good, "--rate 2000", "--rate can't go with --log"),
     (good, "--audience 500000", "--audience can't go with --log"),
+    (good, "--reach shoes+Hats", "names Hats, which isn't in the log"),
+    (good, "--reach shoes --reach shoes++hats", `"shoes++hats" has an empty name`),
+    (good, "--reach shoes+", "has an empty name"),
+    (good, "--reach=", "has an empty name"),
     (good, "--crash 0@2s..3s", "begins after the run has ended"),
   )
 

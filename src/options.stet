@@ -9,7 +9,7 @@ import ./network { Conditions, Percent, Split }
 import ./node { Settings }
 import ./report
 import ./simulation { MadeUp, Reach, Scenario, Traffic }
-import ./sketch { Precision }
+import ./sketch { Campaign, Precision }
 import ./view_log { ViewLog }
 import ./wire { Budget }
 
@@ -27,6 +27,7 @@ fn is_whole_ms(length: Duration) -> Bool { length.micros() % 1000 == 0 }
 pub data Options {
   nodes: NodeCount = 5,       // how many nodes, which are numbered from 0
   log: cli.File?,             // replay this file's views, each a line of time,node,campaign,viewer
+  reach: List<cli.AnyText>,   // count the viewers of any of these campaigns, as in shoes+hats
   duration: Length?,          // how long to simulate (3m by default, or to the end of the log)
   every: Length = 30s,        // how often to report
   window: List<Length>,       // a window to count over (20s and 1m if there's none)
@@ -45,10 +46,13 @@ pub data Options {
   seed: Int = 1,              // the same seed gives the same run
 }
   where log is none or rate is none, "--rate can't go with --log",
-    log is none or audience is none, "--audience can't go with --log"
+    log is none or audience is none, "--audience can't go with --log",
+    log is not none or reach.is_empty(), "--reach needs --log"
 
 pub Options is cli.Cli {
-  split as "--split NODES@FROM..UNTIL", crash as "--crash NODES@FROM..UNTIL"
+  reach as "--reach NAME+NAME",
+  split as "--split NODES@FROM..UNTIL",
+  crash as "--crash NODES@FROM..UNTIL"
 }
 
 // Some nodes and a span of time, as in 0,1@45s..1m10s.
@@ -85,6 +89,15 @@ pub table Mistake | message: LogLine {
   not_calm        | "--calm can't go with --split or --crash"
 }
 
+pub type BadReach = empty_name(label: Text) | unknown_name(Text)
+
+pub fn BadReach.message(self) -> LogLine {
+  match self {
+    :empty_name(label) => "--reach {label} has an empty name"
+    :unknown_name(name) => "--reach names {name}, which isn't in the log"
+  }
+}
+
 // `log` is what was read from the file that --log names.
 pub fn Options.scenario(self, take log: ViewLog?) -> Scenario {
   duration = @duration?.ms() else log?.end() else 180_000
@@ -119,7 +132,7 @@ pub fn Options.scenario(self, take log: ViewLog?) -> Scenario {
     })),
   }
 
-  reaches = reaches_in(log)
+  reaches = @reaches(log)
   Scenario {
     plan,
     seed: @seed,
@@ -138,9 +151,26 @@ fn Options.traffic(self, take log: ViewLog?) -> Traffic {
   }
 }
 
-fn reaches_in(log: ViewLog?) -> List<Reach> {
+fn Options.reaches(self, log: ViewLog?) -> List<Reach> {
   names = log?.campaigns else return [Reach { label: none, campaigns: [0] }]
-  List.filled_by(names.size, at => Reach { label: names[at], campaigns: [at] })
+  labels = if @reach.is_empty() { names } else { @reach.map(label => label.text()) }
+  var reaches = List<Reach>()
+  for label in labels {
+    reaches.push(Reach { label, campaigns: campaigns_in(label, names) })
+  }
+
+  reaches
+}
+
+// The numbers of the campaigns in a label such as shoes+hats.
+fn campaigns_in(label: Str, names: [Text]) -> List<Campaign> {
+  var campaigns = List<Campaign>()
+  for name in label.split('+') {
+    if name.is_empty() { fail BadReach.empty_name(label) }
+    campaigns.push_unique(names.find(name) else fail BadReach.unknown_name(name))
+  }
+
+  campaigns
 }
 
 fn Options.check_outages(self, duration: Millis) {

@@ -2,6 +2,7 @@ test "each option reaches the scenario, and the longest window is the one that's
   options = Options {
     nodes: 3,
     log: none,
+    reach: [],
     duration: 9s,
     every: 2s,
     window: [4s, 7s, 5s],
@@ -38,4 +39,8 @@ test "each option reaches the scenario, and the longest window is the one that's
     windows: [4000, 7000, 5000],
     traffic: :made_up(MadeUp { views_per_second: 11, audience: 12 }),
   }
+}
+
+test "a name that's given twice counts once" {
+  expect campaigns_in("shoes+hats+shoes", ["cars", "hats", "shoes"]) == [2, 1]
 }
