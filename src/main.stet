@@ -11,7 +11,7 @@ fn read_log(chosen: Options) -> ViewLog? {
   view_log.parse(io.read(file.path()), chosen.nodes)
 }
 
-fn run(scenario: Scenario) {
+fn print_tables(scenario: Scenario) {
   io.write_stdout(report.introduction(scenario))
   var simulation = Simulation.new(scenario), summary = Summary.new()
   while simulation.next_report() is some(next) {
@@ -20,6 +20,12 @@ fn run(scenario: Scenario) {
   }
 
   io.write_stdout("\n{summary.table()}\n{report.traffic(simulation)}")
+}
+
+fn print_csv(scenario: Scenario) {
+  io.write_stdout(report.csv_header)
+  var simulation = Simulation.new(scenario)
+  while simulation.next_report() is some(next) { io.write_stdout(report.csv_lines(next)) }
 }
 
 fn main() -> u8 {
@@ -40,7 +46,7 @@ fn main() -> u8 {
     return cli.report(cli.invalid("audience", message))
   }
 
-  run(scenario) catch e {
+  (if chosen.csv { print_csv(scenario) } else { print_tables(scenario) }) catch e {
     // A reader such as `head` has had enough, which needs no message.
     return if e.reason is :closed { 141 } else { io.report(1, "audience: output was lost: {e}") }
   }

@@ -89,8 +89,9 @@ test "a mistake in the options is explained" with scenarios {
 }
 
 test "a reader that goes away ends the run with 141" with scenarios {
+  arguments = each("{short}", "{short} --csv")
   with_tool(() => {
-    process = start_command(short)
+    process = start_command(arguments)
     process.close_output()
     expect process.wait_for_exit(1m) == 141
   })
@@ -195,4 +196,173 @@ test "a bad log, or an option that can't go with it, is refused" with scenarios 
     expect result.exit_code == 2 and result.stdout == ""
     expect result.stderr.contains(reason) and result.stderr.lines().size == 1
   })
+}
+
+fn csv_of(counts: Str) -> CommandResult {
+  CommandResult { exit_code: 0, stdout: "at,window,campaigns,source,viewers,missing\n{counts}\n" }
+}
+
+test "--csv has no label for made-up traffic, and gives the window as it was asked" with scenarios {
+  counts = """
+    1000,60000,,exact,2015,
+    1000,60000,,central,2086,
+    1000,60000,,0,2086,
+    2000,60000,,exact,4063,
+    2000,60000,,central,4229,
+    2000,60000,,0,4229,
+    """
+
+  with_tool(() => {
+    expect run_command("--nodes 1 --calm --duration 2s --every 1s --window 1m --csv")
+      == csv_of(counts)
+  })
+}
+
+test "a window's edges are exact, and a campaign after the run's end is still reported"
+    with scenarios {
+  log = "999,0,a,1\r\n1000,0,a,0\r\n1999,0,a,18446744073709551615\r\n"
+    + "2000,0,a,4\r\n2999,0,B,4\r\n3000,0,B,5\r\n86399999,0,a-late_1,6"
+
+  arguments = "--nodes 1 --calm --duration 3s --every 2s --window 1s"
+  counts = """
+    2000,1000,B,exact,0,
+    2000,1000,B,central,0,
+    2000,1000,B,0,0,
+    2000,1000,a,exact,2,
+    2000,1000,a,central,2,
+    2000,1000,a,0,2,
+    2000,1000,a-late_1,exact,0,
+    2000,1000,a-late_1,central,0,
+    2000,1000,a-late_1,0,0,
+    3000,1000,B,exact,1,
+    3000,1000,B,central,1,
+    3000,1000,B,0,1,
+    3000,1000,a,exact,1,
+    3000,1000,a,central,1,
+    3000,1000,a,0,1,
+    3000,1000,a-late_1,exact,0,
+    3000,1000,a-late_1,central,0,
+    3000,1000,a-late_1,0,0,
+    """
+
+  with_tool(() => { expect replay(log, "{arguments} --csv") == csv_of(counts) })
+}
+
+test "a combination has the count of one campaign that had all its views" with scenarios {
+  var log = ""
+  for (shoes, hats) in [("shoes", "hats"), ("both", "both")] {
+    for viewer in 1..=12 { log.add("{100 * viewer},{viewer % 3},{shoes},{viewer}\n") }
+    for viewer in 7..=20 {
+      log.add("{150 * viewer},{(viewer + 1) % 3},{hats},{viewer}\n")
+    }
+  }
+
+  for at in 0..6 { log.add("{700 + at},{at % 3},cars,{100 + at}\n") }
+
+  arguments = "--nodes 3 --calm --loss 0 --repeats 100 --budget 64 --precision 4 --interval 20ms"
+    + " --delay 5ms --duration 30s --window 30s --reach shoes --reach hats"
+    + " --reach shoes+hats --reach both --reach hats+shoes+hats"
+  counts = """
+    30000,30000,shoes,exact,12,
+    30000,30000,shoes,central,9,
+    30000,30000,shoes,0,9,
+    30000,30000,shoes,1,9,
+    30000,30000,shoes,2,9,
+    30000,30000,hats,exact,14,
+    30000,30000,hats,central,15,
+    30000,30000,hats,0,15,
+    30000,30000,hats,1,15,
+    30000,30000,hats,2,15,
+    30000,30000,shoes+hats,exact,20,
+    30000,30000,shoes+hats,central,16,
+    30000,30000,shoes+hats,0,16,
+    30000,30000,shoes+hats,1,16,
+    30000,30000,shoes+hats,2,16,
+    30000,30000,both,exact,20,
+    30000,30000,both,central,16,
+    30000,30000,both,0,16,
+    30000,30000,both,1,16,
+    30000,30000,both,2,16,
+    30000,30000,hats+shoes+hats,exact,20,
+    30000,30000,hats+shoes+hats,central,16,
+    30000,30000,hats+shoes+hats,0,16,
+    30000,30000,hats+shoes+hats,1,16,
+    30000,30000,hats+shoes+hats,2,16,
+    """
+
+  with_tool(() => { expect replay(log, "{arguments} --csv") == csv_of(counts) })
+}
+
+test "a split's far side is named, even for a campaign that it never showed" with scenarios {
+  log = """
+    1000,0,shoes,1
+    7000,0,shoes,2
+    7000,0,shoes,3
+    2000,1,hats,1
+    6000,1,hats,2
+    6500,2,hats,4
+    7000,2,hats,5
+    12000,2,shoes,6
+    """
+
+  arguments = "--nodes 3 --split 0@5s..15s --loss 0 --interval 20ms --delay 5ms --duration 20s"
+    + " --every 10s --window 20s --reach hats --reach shoes+hats"
+  counts = """
+    10000,20000,hats,exact,4,
+    10000,20000,hats,central,4,
+    10000,20000,hats,0,1,1 2
+    10000,20000,hats,1,4,0
+    10000,20000,hats,2,4,0
+    10000,20000,shoes+hats,exact,5,
+    10000,20000,shoes+hats,central,5,
+    10000,20000,shoes+hats,0,3,1 2
+    10000,20000,shoes+hats,1,4,0
+    10000,20000,shoes+hats,2,4,0
+    20000,20000,hats,exact,4,
+    20000,20000,hats,central,4,
+    20000,20000,hats,0,4,
+    20000,20000,hats,1,4,
+    20000,20000,hats,2,4,
+    20000,20000,shoes+hats,exact,6,
+    20000,20000,shoes+hats,central,6,
+    20000,20000,shoes+hats,0,6,
+    20000,20000,shoes+hats,1,6,
+    20000,20000,shoes+hats,2,6,
+    """
+
+  with_tool(() => { expect replay(log, "{arguments} --csv") == csv_of(counts) })
+}
+
+test "a view at a node that's down is in the exact and central counts alone" with scenarios {
+  log = """
+    5000,2,shoes,1
+    6000,0,hats,2
+    10000,2,shoes,3
+    14999,2,hats,4
+    15000,2,hats,5
+    17000,1,shoes,2
+    30000,2,shoes,6
+    """
+
+  arguments = "--nodes 3 --crash 2@10s..15s --loss 0 --interval 20ms --delay 5ms --duration 36s"
+    + " --every 12s --window 20s --reach shoes+hats"
+  counts = """
+    12000,20000,shoes+hats,exact,3,
+    12000,20000,shoes+hats,central,3,
+    12000,20000,shoes+hats,0,2,2
+    12000,20000,shoes+hats,1,2,2
+    12000,20000,shoes+hats,2,,
+    24000,20000,shoes+hats,exact,5,
+    24000,20000,shoes+hats,central,5,
+    24000,20000,shoes+hats,0,3,2
+    24000,20000,shoes+hats,1,3,2
+    24000,20000,shoes+hats,2,3,2
+    36000,20000,shoes+hats,exact,2,
+    36000,20000,shoes+hats,central,2,
+    36000,20000,shoes+hats,0,2,
+    36000,20000,shoes+hats,1,2,
+    36000,20000,shoes+hats,2,2,
+    """
+
+  with_tool(() => { expect replay(log, "{arguments} --csv") == csv_of(counts) })
 }

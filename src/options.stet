@@ -44,6 +44,7 @@ pub data Options {
   crash: List<Outage>,        // stop some nodes and restart them, as in 4@1m40s..2m
   calm: Bool,                 // have no split and no crash
   seed: Int = 1,              // the same seed gives the same run
+  csv: Bool,                  // print only the counts, as CSV
 }
   where log is none or rate is none, "--rate can't go with --log",
     log is none or audience is none, "--audience can't go with --log",

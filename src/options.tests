@@ -19,6 +19,7 @@ test "each option reaches the scenario, and the longest window is the one that's
     crash: [Outage { nodes: [1], during: Span { from: 20, until: 21 } }],
     calm: false,
     seed: 22,
+    csv: false,
   }
 
   expect options.scenario(none) == Scenario {

@@ -71,6 +71,28 @@ fn describe(gap: Gap) -> Text {
   "node {gap.node} from {duration(gap.from)} to {duration(until)}"
 }
 
+pub const csv_header = "at,window,campaigns,source,viewers,missing\n"
+
+// A line for each count. No field needs quotes, since a label has only names and pluses.
+pub fn csv_lines(report: Report) -> Text {
+  var lines = ""
+  for window in report.windows {
+    start = "{report.at},{window.length},{window.label else ""}"
+    lines.add("{start},exact,{window.exact},\n")
+    lines.add("{start},central,{whole(window.central)},\n")
+    for id, answer in window.by_node { lines.add("{start},{id},{csv_answer(answer)}\n") }
+  }
+
+  lines
+}
+
+// The viewers and the named nodes, which are both empty for a node that's down.
+fn csv_answer(answer: Estimate?) -> Text {
+  estimate = answer else return ","
+  named = estimate.gaps.map(gap => "{gap.node}").join(" ")
+  "{whole(estimate.viewers)},{named}"
+}
+
 // The error of the whole number that's printed. There's none to give if there were no viewers.
 fn relative_error(viewers: F64, exact: Int) -> F64? {
   if exact == 0 { none } else { F64(whole(viewers) - exact) / F64(exact) }
