@@ -120,6 +120,8 @@ pub fn Cluster.estimate(edit self, id: NodeId, campaigns: [Campaign], length: Mi
   }
 
   edit node = @nodes[id] else return none
+
+  // allow(slow-guard): checking the campaigns costs less than counting them
   node.estimate(campaigns, length, @now)
 }
 

@@ -163,13 +163,13 @@ test "after the faults, the nodes come to hold the same sketch" (
 
 // Each node's entries from `start` on. They prune at different moments, so older ones may differ.
 fn Cluster.entries_since(self, start: Time) -> List<List<Entry>> {
-  @nodes.filter_map(node => node?.known.sketch.entries_since(start))
+  @nodes.filter_map(node => node?.known.sketch).map(held => held.entries_since(start, held.whole()))
 }
 
 fn central_entries_since(views: [Sighting], start: Time) -> List<Entry> {
   var central = sketch.Sketch.new(5)
   central.merge(views.map(view => view.entry))
-  central.entries_since(start)
+  central.entries_since(start, central.whole())
 }
 
 // The nodes begin to prune just as the faults end, and the last window still has 250 ms of those.

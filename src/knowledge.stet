@@ -4,6 +4,7 @@
 // honest, which means that every view that it covers is reflected in the sketch. It's for all the
 // campaigns at once, so news of a node also says which of them it hasn't shown.
 import ./coverage { Coverage, Span }
+import ./index { Index }
 import ./register { Time }
 import ./sketch { CampaignCount, Entry, Precision, Sketch }
 
@@ -52,8 +53,12 @@ pub spec fn Bulletin.is_before(self, end: Time) -> Bool {
   every item in @news { item.span.until <= end }
 }
 
-pub type Knowledge { pub readonly sketch: Sketch, pub readonly coverage: List<Coverage> }
-  claim @coverage.size <= 256
+pub type Knowledge {
+  pub readonly sketch: Sketch,
+  index: Index,
+  pub readonly coverage: List<Coverage>,
+}
+  claim @coverage.size <= 256 and @index.describes(@sketch)
   claim every method {
     @coverage.size == old @coverage.size
       and @sketch.precision == old @sketch.precision
@@ -105,6 +110,7 @@ pub fn Knowledge.new(
 
   Knowledge {
     sketch: Sketch.new(precision, campaigns),
+    index: Index.new(campaigns << precision),
     coverage: List.filled(nodes, Coverage.new()),
   }
 }
@@ -134,6 +140,7 @@ pub fn Knowledge.merge(edit self, bulletin: Bulletin) {
   }
 
   @sketch.merge(bulletin.entries)
+  @index.add(bulletin.entries)
   add_news(edit @coverage, bulletin.news)
 }
 
@@ -172,7 +179,7 @@ pub fn Knowledge.forget_before(edit self, start: Time) {
     if (old self).is_true_to(views) { @is_true_to(views) }
   }
 
-  @sketch.forget_before(start)
+  @index.forget_before(edit @sketch, start)
   for edit spans in @coverage { spans.forget_before(start) }
 }
 
@@ -219,7 +226,7 @@ pub fn Knowledge.bulletin_since(self, start: Time) -> Bulletin {
 
   claim every entry in result.entries { @sketch.reflects(entry) }
 
-  Bulletin { entries: @sketch.entries_since(start), news: @news_since(start) }
+  Bulletin { entries: @index.entries_since(@sketch, start), news: @news_since(start) }
 }
 
 // The news from this span of time that isn't here, oldest first.

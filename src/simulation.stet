@@ -166,11 +166,13 @@ fn Simulation.compare(edit self, reach: Reach, length: Millis) -> Comparison {
     })
   }
 
+  // allow(slow-guard): checking the campaigns costs less than counting them
+  central = @central.ranks_since(reach.campaigns, start)
   Comparison {
     label: reach.label,
     length,
     exact: @exact_count(reach.campaigns, start),
-    central: estimator.count_distinct(@central.ranks_since(reach.campaigns, start)),
+    central: estimator.count_distinct(central),
     by_node,
   }
 }

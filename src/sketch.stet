@@ -42,6 +42,11 @@ pub spec fn reflects(entries: [Entry], probe: Entry) -> Bool {
   }
 }
 
+// Some registers in a row. It includes `from`, but not `until`.
+pub data Range { from: Size, until: Size }
+
+pub fn Range.has(self, register: Size) -> Bool { @from <= register < @until }
+
 pub type Sketch {
   pub readonly precision: Precision,
   pub readonly campaigns: CampaignCount,
@@ -64,6 +69,8 @@ pub spec fn Sketch.reflects(self, entry: Entry) -> Bool {
   entry.register < @registers.size and @registers[entry.register].reflects(entry.mark)
 }
 
+pub fn Sketch.whole(self) -> Range { Range { from: 0, until: @registers.size } }
+
 pub fn Sketch.entry_count(self) -> Int { @registers.sum(register => register.marks.size) }
 
 pub fn Sketch.merge(edit self, entries: [Entry]) {
@@ -78,7 +85,8 @@ pub fn Sketch.merge(edit self, entries: [Entry]) {
   for entry in entries { @registers[entry.register].add(entry.mark) }
 }
 
-pub fn Sketch.forget_before(edit self, start: Time) {
+pub fn Sketch.forget_before(edit self, start: Time, range: Range) {
+  require range.from <= range.until <= @registers.size
   claim @registers.size == old @registers.size
   claim every probe: Entry {
     if probe.mark.seen >= start { @reflects(probe) == (old self).reflects(probe) }
@@ -88,20 +96,27 @@ pub fn Sketch.forget_before(edit self, start: Time) {
     if @reflects(probe) { (old self).reflects(probe) }
   }
 
-  claim every register in @registers { register.marks.all(mark => mark.seen >= start) }
+  claim every at, register in @registers {
+    marks = (old @registers)[at].marks
+    register.marks == if range.has(at) { marks.filter(mark => mark.seen >= start) } else { marks }
+  }
 
-  for edit register in @registers { register.forget_before(start) }
+  for at in range.from..range.until { @registers[at].forget_before(start) }
 }
 
-// The entries that were seen at `start` or later, in order of register.
-pub fn Sketch.entries_since(self, start: Time) -> List<Entry> {
+// The entries in the range that were seen at `start` or later, in order of register.
+pub fn Sketch.entries_since(self, start: Time, range: Range) -> List<Entry> {
+  require range.from <= range.until <= @registers.size
   claim every entry in result { entry.mark.seen >= start and @reflects(entry) }
   claim every probe: Entry {
-    if probe.mark.seen >= start and @reflects(probe) { reflects(result, probe) }
+    if range.has(probe.register) and probe.mark.seen >= start and @reflects(probe) {
+      reflects(result, probe)
+    }
   }
 
   var entries = List<Entry>()
-  for at, register in @registers {
+  for at in range.from..range.until {
+    register = @registers[at]
     for done, mark in register.marks {
       invariant every earlier in register.marks[..done] {
         if earlier.seen >= start { entries.has(Entry { register: at, mark: earlier }) }
@@ -129,8 +144,8 @@ pub fn Sketch.ranks_since(self, campaigns: [Campaign], start: Time) -> List<Int>
   var ranks = List.filled(1 << @precision, 0)
   for campaign in campaigns {
     first = campaign << @precision
-    for at in 0..ranks.size {
-      ranks[at] = max(ranks[at], @registers[first + at].rank_since(start))
+    for at, register in @registers[first..first + ranks.size] {
+      if not register.marks.is_empty() { ranks[at] = max(ranks[at], register.rank_since(start)) }
     }
   }
 
@@ -145,9 +160,11 @@ fn merged(sketch: Sketch, entries: [Entry]) -> Sketch {
   after
 }
 
-fn pruned(sketch: Sketch, start: Time) -> Sketch {
+fn pruned(sketch: Sketch, start: Time, range: Range) -> Sketch {
+  require range.from <= range.until <= sketch.registers.size
+
   var after = copy sketch
-  after.forget_before(start)
+  after.forget_before(start, range)
   after
 }
 
@@ -191,10 +208,13 @@ pub proof fn pruning_keeps_answers(
   sketch: Sketch,
   campaigns: [Campaign],
   cutoff: Time,
+  range: Range,
   start: Time,
 ) {
+  require range.from <= range.until <= sketch.registers.size
   require cutoff <= start and every campaign in campaigns { campaign < sketch.campaigns }
-  claim pruned(sketch, cutoff).ranks_since(campaigns, start) == sketch.ranks_since(campaigns, start)
+  claim pruned(sketch, cutoff, range).ranks_since(campaigns, start)
+    == sketch.ranks_since(campaigns, start)
 }
 
 // Discarding outdone entries never changes an answer: each register gives the highest rank of all

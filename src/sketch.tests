@@ -31,7 +31,8 @@ test "a window has the ranks of a plain HyperLogLog" (views: List<(u8, u8)>, sta
     expected[entry.register] = max(expected[entry.register], entry.mark.rank)
   }
 
-  expect pruned(merged(Sketch.new(4), entries), start).ranks_since([0], start) == expected
+  full = merged(Sketch.new(4), entries)
+  expect pruned(full, start, full.whole()).ranks_since([0], start) == expected
 }
 
 test "a sketch of many viewers stays small" {
