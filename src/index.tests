@@ -11,8 +11,7 @@ test "skipping blocks gives what going through every register does" (steps: List
       :merge(campaign, viewer, seen) => {
         entry = sketch.entry_for(viewer, seen, 4).in_campaign(campaign % 20, 4)
         plain.merge([entry])
-        indexed.merge([entry])
-        index.add([entry])
+        index.merge(edit indexed, [entry])
       }
       :forget(start) => {
         plain.forget_before(start, plain.whole())
@@ -32,8 +31,7 @@ test "an entry is listed and kept up to its own millisecond, at either edge of a
   }
 
   var held = Sketch.new(4, 20), index = Index.new(20 * 16)
-  held.merge([entry])
-  index.add([entry])
+  index.merge(edit held, [entry])
   index.forget_before(edit held, 5)
   expect index.entries_since(held, 5) == [entry] and index.entries_since(held, 6).is_empty()
 

@@ -139,8 +139,7 @@ pub fn Knowledge.merge(edit self, bulletin: Bulletin) {
     if (old self).is_true_to(views) and bulletin.is_true_to(views) { @is_true_to(views) }
   }
 
-  @sketch.merge(bulletin.entries)
-  @index.add(bulletin.entries)
+  @index.merge(edit @sketch, bulletin.entries)
   add_news(edit @coverage, bulletin.news)
 }
 

@@ -39,6 +39,8 @@ pub fn Register.add(edit self, mark: Mark) {
     @reflects(probe) == ((old self).reflects(probe) or mark.outdoes(probe))
   }
 
+  claim every kept in @marks { kept == mark or (old @marks).has(kept) }
+
   if @reflects(mark) { return }
   @marks.retain(kept => not mark.outdoes(kept))
   at = @marks.find_where(kept => kept.rank < mark.rank) else @marks.size

@@ -82,6 +82,12 @@ pub fn Sketch.merge(edit self, entries: [Entry]) {
     @reflects(probe) == ((old self).reflects(probe) or reflects(entries, probe))
   }
 
+  claim every at, register in @registers {
+    every mark in register.marks {
+      (old @registers)[at].marks.has(mark) or entries.has(Entry { register: at, mark })
+    }
+  }
+
   for entry in entries { @registers[entry.register].add(entry.mark) }
 }
 
@@ -134,6 +140,12 @@ pub fn Sketch.entries_since(self, start: Time, range: Range) -> List<Entry> {
 pub fn Sketch.ranks_since(self, campaigns: [Campaign], start: Time) -> List<Int> {
   require every campaign in campaigns { campaign < @campaigns }
   claim result.size == 1 << @precision and every rank in result { 0 <= rank <= 63 }
+  claim every campaign in campaigns {
+    every at, rank in result {
+      rank >= @registers[(campaign << @precision) + at].rank_since(start)
+    }
+  }
+
   claim every probe: Entry {
     if probe.register < result.size and probe.mark.seen == start {
       (result[probe.register] >= probe.mark.rank)
@@ -203,6 +215,24 @@ pub proof fn batching_is_ignored(sketch: Sketch, entries: [Entry], cut: Size) {
   )
 }
 
+proof fn same_ranks(a: [Int], b: [Int], start: Time) {
+  require a.size == b.size
+  require every rank in a { 0 <= rank <= 63 }
+  require every rank in b { 0 <= rank <= 63 }
+  require every probe: Entry {
+    if probe.register < a.size and probe.mark.seen == start {
+      (a[probe.register] >= probe.mark.rank) == (b[probe.register] >= probe.mark.rank)
+    }
+  }
+
+  claim a == b
+
+  prove every at in 0..a.size { a[at] == b[at] } by {
+    spec probe = Entry { register: at, mark: Mark { rank: max(max(a[at], b[at]), 1), seen: start } }
+    prove (a[probe.register] >= probe.mark.rank) == (b[probe.register] >= probe.mark.rank)
+  }
+}
+
 // Forgetting old entries never changes the answer for a window that begins after them.
 pub proof fn pruning_keeps_answers(
   sketch: Sketch,
@@ -215,6 +245,12 @@ pub proof fn pruning_keeps_answers(
   require cutoff <= start and every campaign in campaigns { campaign < sketch.campaigns }
   claim pruned(sketch, cutoff, range).ranks_since(campaigns, start)
     == sketch.ranks_since(campaigns, start)
+
+  same_ranks(
+    pruned(sketch, cutoff, range).ranks_since(campaigns, start),
+    sketch.ranks_since(campaigns, start),
+    start,
+  )
 }
 
 // Discarding outdone entries never changes an answer: each register gives the highest rank of all
