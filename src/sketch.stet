@@ -276,3 +276,51 @@ pub proof fn discarding_keeps_answers(
       }
     }
 }
+
+pub data Sighting { campaign: Campaign, viewer: u64, seen: Time }
+
+// Some campaigns together have the ranks of one campaign that had all their views. So a viewer of
+// several is counted once, and the views of other campaigns change nothing.
+pub proof fn campaigns_count_as_one(
+  precision: Precision,
+  count: CampaignCount,
+  views: [Sighting],
+  campaigns: [Campaign],
+  start: Time,
+) {
+  require every view in views { view.campaign < count }
+  require every campaign in campaigns { campaign < count }
+
+  spec all = views.map(
+    view => entry_for(view.viewer, view.seen, precision).in_campaign(view.campaign, precision)
+  )
+  spec chosen = views
+    .filter(view => campaigns.has(view.campaign))
+    .map(view => entry_for(view.viewer, view.seen, precision))
+  spec apart = merged(Sketch.new(precision, count), all).ranks_since(campaigns, start)
+  spec as_one = merged(Sketch.new(precision), chosen).ranks_since([0], start)
+  claim apart == as_one
+
+  // No two campaigns share a register.
+  prove every probe: Entry {
+    every campaign in campaigns {
+      if probe.register < 1 << precision and reflects(all, probe.in_campaign(campaign, precision)) {
+        any view in views {
+          view.campaign == campaign
+            and reflects([entry_for(view.viewer, view.seen, precision)], probe)
+        }
+      }
+    }
+  } by {
+    cases precision
+  }
+
+  prove every probe: Entry {
+    if probe.register < 1 << precision {
+      reflects(chosen, probe)
+        == any campaign in campaigns { reflects(all, probe.in_campaign(campaign, precision)) }
+    }
+  }
+
+  same_ranks(apart, as_one, start)
+}

@@ -49,8 +49,18 @@ pub fn parse(bytes: [u8], nodes: NodeCount) -> ViewLog {
     lines.push(parse_line(line, nodes) catch flaw { fail BadLog.bad_line(at + 1, flaw) })
   }
 
+  number_campaigns(in_order(lines))
+}
+
+fn in_order(take lines: List<Line>) -> List<Line> {
   lines.sort()
-  number_campaigns(lines)
+  lines
+}
+
+// Lines that tie on time are put in order too, so nothing later can tell how they were written.
+pub proof fn order_is_ignored(a: List<Line>, b: List<Line>) {
+  require is_permutation(a, b)
+  claim in_order(a) == in_order(b)
 }
 
 fn parse_line(line: Str, nodes: NodeCount) -> Line {
