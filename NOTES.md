@@ -80,4 +80,6 @@ Each rule holds for every campaign, and for every combination of them.
 - An ask has room for about eight missing stretches at the smallest budget, and about 170 at the
   default. If more nodes than that are out of reach, each answer has all the entries since they were
   lost, so the rest of the news is slower.
+- Each node takes 24 bytes for each register of each campaign, even an empty one. With 64 campaigns
+  that's 1.6 MB by default, and 100 MB at `--precision 16`.
 - The nodes' clocks agree to the millisecond. Skew isn't simulated.

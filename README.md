@@ -1,9 +1,10 @@
 # Audience counts by gossip
 
-Bidding nodes estimate how many different viewers a campaign reached in any recent window. Each keeps
-a sliding HyperLogLog sketch, and gossips its changes in small packets, which hold bit patterns and
-times but no viewers. The command runs several nodes on a simulated network, and compares their
-estimates with exact counts through losses, splits and restarts.
+Bidding nodes estimate how many different viewers a campaign, or any combination of campaigns, reached
+in any recent window. Each keeps sliding HyperLogLog sketches, and gossips their changes in small
+packets, which hold bit patterns and times but no viewers. The command runs several nodes on a
+simulated network, with made-up views or a log of your own, and compares their estimates with exact
+counts through losses, splits and restarts.
 
 ## Running it
 `stet build` writes the program to tmp/main.
@@ -45,42 +46,109 @@ more traffic, a larger sketch or a smaller budget, and once it's later than the 
 name those nodes. Raise `--budget` or lower `--interval` to catch up. Changes come from a peer at one
 packet for each round trip, so on a slow network it's the budget that helps most.
 
+## Replaying a log
+    tmp/main --log views.csv                                   # every campaign, in byte order
+    tmp/main --log views.csv --reach shoes --reach shoes+hats  # just these, in this order
+    tmp/main --log views.csv --reach shoes+hats --csv          # only the counts, to plot
+
+`--log` replays a file's views in place of made-up ones, so it can't go with `--rate` or `--audience`.
+
+    time,node,campaign,viewer
+    1500,2,shoes,90417
+
+The time is in milliseconds since the run began, below 86,400,000, and the node is below `--nodes`. A
+campaign is 1 to 32 ASCII letters, digits, hyphens or underscores, case matters, and a log may have 64
+of them. The viewer is below 2^64, and is the same person in every campaign. Numbers are plain digits.
+Lines may come in any order and end in CRLF, the header is optional, and empty lines are skipped. A
+log with a bad line is refused, with that line's number.
+
+The run ends on the first whole second after the latest view. If `--duration` ends it sooner, the
+views from then on are left out. It still has a split and a crash, unless you choose your own or give
+`--calm`.
+
+`--reach shoes+hats` counts the viewers who saw either campaign, each of them once.
+
+`--csv` works without a log too. It prints a line for each count, with times in milliseconds.
+`missing` lists the nodes that an estimate names, and a node that's down has no `viewers`:
+
+    at,window,campaigns,source,viewers,missing
+    12000,20000,shoes+hats,exact,3,
+    12000,20000,shoes+hats,central,3,
+    12000,20000,shoes+hats,0,2,2
+    12000,20000,shoes+hats,1,2,2
+    12000,20000,shoes+hats,2,,
+
+A million lines of 64 campaigns take about 2 seconds if they span three minutes, 10 if they span an
+hour and 30 if they span a whole day, since every round of gossip is simulated. More nodes take
+longer: those three minutes take about 90 seconds with 256.
+
+### What more campaigns cost
+Campaigns share the gossip, so more of them take no more packets, but they need larger ones. Each has
+its own sketch, and a node fetches the changes to all of them at one packet in each round, at most. So
+**the budgets that the campaigns need add up.** A campaign with no views sends nothing, and a
+combination costs nothing, since it's worked out from its campaigns' sketches.
+
+Say that each campaign has 100 new viewers a second, over the default five nodes. Each then needs about
+150 bytes of `--budget`, so 16 of them need 16 × 150 = 2,400:
+
+    awk -v n=16 'BEGIN { for (i = 0; i < 18000 * n; i++)
+      print int(i * 10 / n) "," i % 5 ",c" i % n "," i }' > views.csv
+    tmp/main --log views.csv --calm --budget 2400
+
+| Campaigns | `--budget` | Packets | Bytes in all | Estimates that name a node | Mean error |
+|-:|-:|-:|-:|-:|-:|
+| 1 | 1,200 | 17,461 | 1.2 MB | none | 1.5% |
+| 4 | 1,200 | 17,461 | 3.0 MB | none | 2.1% |
+| 16 | 1,200 | 17,461 | 8.9 MB | over half | 6.3% |
+| 16 | 2,400 | 17,461 | 10.0 MB | none | 2.3% |
+| 64 | 1,200 | 17,461 | 10.4 MB | all | 73.5% |
+| 64 | 9,600 | 17,461 | 38.1 MB | none | 2.2% |
+
+If the budget is too small, the news of every campaign is late, even a quiet one's, and the estimates
+name the late nodes. A lower `--precision` makes busy campaigns cheaper, and their counts rougher.
+
 ## How it works
-- **The sketch** (register, sketch, estimator). A viewer's number is scrambled into a register and a
+- **The sketch** (register, sketch, index, estimator). A viewer's number is scrambled into a register and a
   rank. A register drops an entry once another is at least as rare and as new, or once it's older
-  than the longest window.
+  than the longest window. Each campaign has its own registers, and a combination takes the highest
+  rank that any of its campaigns has in each. An index lets a round skip the idle ones.
 - **News** (coverage, knowledge, estimate). Beside its sketch, a node keeps the spans of time for
-  which it has all of each node's views. An estimate names the nodes whose spans don't cover it.
+  which it has all of each node's views, in every campaign. An estimate names the nodes whose spans
+  don't cover it.
 - **Gossip** (wire, transfer, turns, node). In each round, a node tells one peer which spans it
   lacks, oldest first. The peer makes a *bulletin* of all that it knows from the first of those that
   it can fill. The node fetches that a packet at a time, and merges it once it's whole. It stays
   with the peers that are answering, and waits longer if the network turns out to be slow or lossy.
-- **The simulation** (network, cluster, simulation) and **the command** (options, report, main).
+- **The simulation** (network, cluster, simulation) and **the command** (options, view_log, report, main).
 - **Only proofs use** history, which lists every view and bulletin, and proofs/wire.
 
 ## What's proved
+All of this holds for each campaign, and for each combination of them.
+
 **The sketch**
 - Merging the same entries into a sketch in any order, any number of times and in any batches gives
   an identical sketch.
 - Discarding an entry that another outdoes never changes a window's ranks, from which its count is
   worked out. Nor does forgetting the entries from before the window. Whatever a running node does,
   it forgets nothing inside its longest window, and it refuses just the windows that are longer.
+- Some campaigns together have exactly the ranks of one campaign that had all their views. So a viewer
+  of several is counted once, and the views of other campaigns change nothing.
 
 **An estimate**
-- Its count is worked out from the node's ranks over the window that was asked for.
+- Its count is worked out from the node's ranks over the campaigns and the window that were asked for.
 - It names each node whose news, as this node has it, doesn't cover the window up to the grace, and
   no other. It names each once, with the exact start and end of the first stretch that's missing. A
   node only names itself for a time before it started.
 - In every run of the cluster, whatever is lost, repeated, delayed, split or restarted, those ranks
-  allow for each view in the window from before the grace, unless its node is named for a gap that
-  began by then. And no rank is higher than that of a real view since the window began, so gossip
-  never inflates one.
+  allow for each view of those campaigns in the window from before the grace, unless its node is named
+  for a gap that began by then. That includes a view at a node that was down. And no rank is higher
+  than that of a real view of those campaigns since the window began, so gossip never inflates one.
 
 **Gossip**
 - No packet that a node sends is larger than the budget.
-- A node keeps nothing of a viewer but a register, a rank and a time. Two viewers with the same ones
-  leave it in the same state, so no packet can tell them apart. That isn't anonymity: a rare pattern
-  may belong to just one viewer (see NOTES.md).
+- A node keeps nothing of a view but a campaign, a register, a rank and a time. Two viewers with the
+  same ones leave it in the same state, so no packet can tell them apart. That isn't anonymity: a rare
+  pattern may belong to just one viewer (see NOTES.md).
 - Parts and bulletins read back as they were written. So does an ask, though the end of its list may
   be left out. No bytes can make decoding panic.
 - At any budget, a node asks for all the news of the longest window that it lacks, and for nothing
@@ -91,8 +159,10 @@ packet for each round trip, so on a slow network it's the budget that helps most
   the entries that back that news, and nothing from before the first of it. That a node answers
   with those changes is only tested.
 
-**The exact counts**
-- Forgetting old viewers drops none from the longest window.
+**The simulation**
+- Forgetting old viewers drops none from the longest window of the exact counts.
+- Once they're read, a log's lines are put in one order, however they were shuffled. That the output
+  then depends on nothing but that order is only tested.
 
 ### Where the proofs stop
 - They end at the ranks. Turning a viewer into a register and a rank, and ranks into a count, are
@@ -106,7 +176,7 @@ packet for each round trip, so on a slow network it's the budget that helps most
 ## What's only tested
 - After generated losses, repeats, delays, splits and crashes, the nodes hold identical sketches,
   also while they prune. It's the central sketch if there was no crash, or once the longest window
-  has slid past the faults.
+  has slid past the faults. With several campaigns, that's tested before any pruning.
 - Up to 48 nodes agree in the time that twenty transfers of a sketch take, with up to 70% loss and
   with round trips far longer than the interval.
 - A node that's up to date isn't sent its sketch again, even at the smallest budget and with a few
@@ -114,8 +184,11 @@ packet for each round trip, so on a slow network it's the budget that helps most
 - The counts are unbiased and about as close as HyperLogLog's standard error says, down to the
   smallest sketch. At the rates that are tested, those that name nobody stay close. NOTES.md has a
   case where they don't.
-- The exact and central counts agree with a list of every view, for each window at each millisecond.
-- That the simulated faults happen as planned, the options, and the printed report.
+- The exact and central counts agree with a list of every view, for each window and each combination
+  at each millisecond. No node has a view that came to one that was down.
+- More campaigns take no more packets, and the budgets in the worked example are enough.
+- That the simulated faults happen as planned, the options, reading a log, finding the campaigns that
+  `--reach` names, and the printed reports.
 
 ## What's checked as it runs
 Each packet is checked as it arrives, and refused if it's malformed, names a node or a register that

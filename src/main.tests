@@ -184,7 +184,7 @@ test "a bad log, or an option that can't go with it, is refused" with scenarios 
     (List.filled_by(65, at => "0,0,c{at},7\n").join(""), "", "has 65 campaigns"),
     (good, "--rate 2000", "--rate can't go with --log"),
     (good, "--audience 500000", "--audience can't go with --log"),
-    (good, "--reach shoes+Hats", "names Hats, which isn't in the log"),
+    (good, "--reach shoes+Hats --csv", "names Hats, which isn't in the log"),
     (good, "--reach shoes --reach shoes++hats", `"shoes++hats" has an empty name`),
     (good, "--reach shoes+", "has an empty name"),
     (good, "--reach=", "has an empty name"),

@@ -161,6 +161,7 @@ fn Simulation.compare(edit self, reach: Reach, length: Millis) -> Comparison {
   start = max(@cluster.now - length, 0)
   var by_node = List<Estimate?>()
   for id in 0..@cluster.nodes.size {
+    // allow(slow-guard): checking the campaigns costs less than counting them
     by_node.push(@cluster.estimate(id, reach.campaigns, length) catch _ {
       panic("every window is within the horizon")
     })
