@@ -176,7 +176,7 @@ All of this holds for each campaign, and for each combination of them.
 ## What's only tested
 - After generated losses, repeats, delays, splits and crashes, the nodes hold identical sketches,
   also while they prune. It's the central sketch if there was no crash, or once the longest window
-  has slid past the faults. With several campaigns, that's tested before any pruning.
+  has slid past the faults.
 - Up to 48 nodes agree in the time that twenty transfers of a sketch take, with up to 70% loss and
   with round trips far longer than the interval.
 - A node that's up to date isn't sent its sketch again, even at the smallest budget and with a few

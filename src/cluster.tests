@@ -167,31 +167,36 @@ fn Cluster.entries_since(self, start: Time) -> List<List<Entry>> {
 }
 
 fn central_entries_since(views: [Sighting], start: Time) -> List<Entry> {
-  var central = sketch.Sketch.new(5)
-  central.merge(views.map(view => view.entry))
+  var central = sketch.Sketch.new(5, 3)
+  central.merge(views.map(view => view.entry.in_campaign(view.campaign, 5)))
   central.entries_since(start, central.whole())
 }
 
 // The nodes begin to prune just as the faults end, and the last window still has 250 ms of those.
+// The window is longer for more campaigns, so that the budget can carry them all within it.
 test "the nodes come to hold the same sketch while they prune it" (
+  campaigns: FewCampaigns,
   weather: Weather,
   faults: Faults,
   seed: Int,
 ) {
   set_time_limit(120s)
-  var cluster = Cluster.new(plan_for(weather, faults, 1000, start: 600), random.stream(seed, 0))
+  horizon = 1000 * campaigns
+  start = horizon - 250
+  plan = plan_for(weather, faults, horizon, horizon - 400, campaigns)
+  var cluster = Cluster.new(plan, random.stream(seed, 0))
   var rng = random.stream(seed, 1), views = List<Sighting>()
-  while cluster.now < 1000 { busy_tick(edit cluster, edit rng, edit views) }
-  while cluster.now < 1750 { cluster.tick() }
+  while cluster.now < horizon { busy_tick(edit cluster, edit rng, edit views) }
+  while cluster.now < start + horizon { cluster.tick() }
 
-  held = cluster.entries_since(750)
+  held = cluster.entries_since(start)
   expect held.size == 4 and held.all(other => other == held[0])
   if faults.all(fault => fault is :split(_, _, _, _)) {
-    expect held[0] == central_entries_since(views, 750)
+    expect held[0] == central_entries_since(views, start)
   }
 
   // Each has pruned in its latest round.
-  expect cluster.entries_since(0) == cluster.entries_since(750 - 3)
+  expect cluster.entries_since(0) == cluster.entries_since(start - 3)
 }
 
 // A fault may outlast the longest window here, so a bulletin can be dropped when it's half sent.
