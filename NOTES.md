@@ -1,12 +1,14 @@
 # Notes
 
 ## Open questions
-The ticket for logs and campaigns leaves these open. Each has the answer that the program gives today.
+The ticket for retiring a node leaves these open. Each has the answer that the program gives today.
 
-- **How much must the budget carry for rule 5?** Every campaign's sketch, since they share the gossip.
-  A budget that's enough for each campaign alone may be too small for them all, and then a quiet
-  campaign's news is as late as a busy one's. The estimates name the late nodes.
-- **May a log begin with a byte-order mark?** Yes, since spreadsheets write one. It's ignored.
+- **Is a retired node named for the time before it retired?** Yes, as rules 3 and 6 need. The views
+  that it hadn't passed on are gone, so most retirements leave a short hole, as in `node 3 from 59.8s
+  to 1m`. It's named for that until the window has slid past its retirement, and then never again.
+- **What does the introduction say of a crash that a retirement overtakes?** The same as ever, since
+  the ticket leaves the crashes as they are. So it says that the node restarts, and a later line says
+  that it retires, which is what happens.
 
 ## What must always hold
 Each rule holds for every campaign, and for every combination of them.
@@ -16,16 +18,20 @@ Each rule holds for every campaign, and for every combination of them.
 2. Pruning never changes the answer for a supported window.
 3. Every estimate names the nodes whose news is too old to cover it, and no others, even if a node
    has never shown those campaigns. If a node isn't named, every view that it had in the window, up
-   to the grace, is in the count.
+   to the grace, is in the count. News from before a node retired counts like any other.
 4. No packet is larger than the budget, and none has a viewer's number in it.
 5. Once packets get through again, the nodes come to hold the same sketches, as long as the budget
-   can carry them all in less time than the longest window.
+   can carry every campaign's sketch in less time than the longest window.
 6. An estimate that names nobody has only the sketch's own error, and lacks only views from the grace.
 7. A combined count has each viewer once, and no view of any other campaign. From the same views, it
    equals the count of one campaign that had them all.
 8. The order of a valid log's views never changes the output.
 9. However many campaigns there are, a node sends one ask in each round, and at most one answer to
    each ask.
+10. From the millisecond that it retires, a node takes no views, sends nothing and never restarts, and
+    nobody asks it.
+11. No estimate names a node for the time since it retired.
+12. Retiring nodes never changes a log's total, or its exact and central counts.
 
 ## Other rules
 **Windows and estimates**
@@ -42,7 +48,17 @@ Each rule holds for every campaign, and for every combination of them.
 **Packets**
 - The budget is the most bytes that one packet may have. The smallest is 64, which has room for any
   header. There are at most 256 nodes, since a packet has one byte for an id.
+- Campaigns share the gossip, so a budget that's enough for each alone may be too small for them all.
+  A quiet campaign's news is then as late as a busy one's, and the estimates name the late nodes.
 - A split stops the packets that would arrive while it lasts. Splits and crashes may overlap.
+
+**Retirements**
+- Packets that a node sent before it retired still arrive. An ask among them is still answered.
+- The others still ask each other for its news from before it retired, but for none from after.
+- A node that retires while it's down is shown as `down` until then, and as `retired` from then on.
+- A logged view that's passed to a node that's down is that node's view, so it's the one that's named.
+- A node may retire at the very end of the run. A later time is refused, even if the node is also
+  given an earlier one. Retiring every node is refused, whatever the times.
 
 **Made-up traffic**
 - It's all of one campaign. Each view is of a viewer drawn evenly from the audience, and goes to any
@@ -51,6 +67,7 @@ Each rule holds for every campaign, and for every combination of them.
 
 **A log**
 - Only line 1 can be the header. A line of spaces isn't empty, and a CR only ends a line before an LF.
+- A byte-order mark at the start is ignored, since spreadsheets write one.
 - A number may have leading zeros, so `007` and `7` are the same viewer. A line that's repeated is two
   views of one viewer.
 - A campaign is in the log even if all its views are after the run's end. It's reported, may be named
@@ -79,7 +96,8 @@ Each rule holds for every campaign, and for every combination of them.
   `--calm --nodes 16 --window 1m --loss 0 --delay 500ms` is 21% low on average, and names the late nodes.
 - An ask has room for about eight missing stretches at the smallest budget, and about 170 at the
   default. If more nodes than that are out of reach, each answer has all the entries since they were
-  lost, so the rest of the news is slower.
+  lost, so the rest of the news is slower. A retired node's hole takes up room too, until the longest
+  window has slid past it.
 - Each node takes 24 bytes for each register of each campaign, even an empty one. With 64 campaigns
   that's 1.6 MB by default, and 100 MB at `--precision 16`.
 - The nodes' clocks agree to the millisecond. Skew isn't simulated.
