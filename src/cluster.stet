@@ -1,4 +1,5 @@
-// Runs the nodes on the simulated network, a millisecond at a time, and crashes and restarts them.
+// Runs the nodes on the simulated network, a millisecond at a time, and crashes, restarts and
+// retires them.
 import random
 import ./coverage { Span }
 import ./estimate { Estimate, Millis }
@@ -20,10 +21,15 @@ pub data Plan {
   crashes: List<Crash> = [],
 } where interval > 0
 
+fn Plan.is_out_of_service(self, id: NodeId, now: Time) -> Bool {
+  @settings.retirements.has_retired(id, now)
+    or @crashes.any(crash => crash.node == id and crash.during.has(now))
+}
+
 pub type Cluster {
   plan: Plan,
   pub readonly now: Time = 0,
-  pub readonly nodes: List<Node?>,  // A node is none while it's down.
+  pub readonly nodes: List<Node?>,  // A node is none while it's down, and once it has retired.
   pub readonly network: Network,
   // Every view, even at a node that was down, and every bulletin that a node has made.
   views: ProofOnly<Views> = proof_only(Views { list: [] }),
@@ -35,6 +41,15 @@ pub type Cluster {
   claim every id, slot in @nodes {
     slot is not some(node)
       or (node.id == id and node.settings == @plan.settings and node.now <= @now)
+  }
+
+  // From the millisecond that it retires, a node is never up and has no views.
+  claim every id, slot in @nodes {
+    slot is none or not @plan.settings.retirements.has_retired(id, @now)
+  }
+
+  claim every view in @views.list {
+    not @plan.settings.retirements.has_retired(view.node, view.entry.mark.seen)
   }
 
   // Whatever is lost, repeated, delayed or restarted, each node stays true to the real views.
@@ -58,7 +73,7 @@ pub fn Cluster.new(plan: Plan, take rng: random.Rng) -> Cluster {
     network: Network.new(plan.conditions, rng),
   }
 
-  cluster.stop_and_start_nodes()
+  cluster.move_to(0)
   cluster
 }
 
@@ -71,17 +86,19 @@ pub fn Cluster.live_nodes(self) -> List<NodeId> {
   live
 }
 
-// A view at a node that's down still happens, but no node has it.
-pub fn Cluster.see(edit self, id: NodeId, campaign: Campaign, viewer: u64) {
+// A view that's meant for a retired node goes to another. One at a node that's down still happens,
+// but no node has it.
+pub fn Cluster.see(edit self, meant_for: NodeId, campaign: Campaign, viewer: u64) {
   require campaign < @plan.settings.campaigns
   spec precision = old @plan.settings.precision
   spec view = View {
-    node: id,
+    node: (old @plan.settings.retirements).taker_for(meant_for, old @plan.settings.nodes, old @now),
     entry: sketch.entry_for(viewer, old @now, precision).in_campaign(campaign, precision),
   }
 
   claim @views.list == old @views.list + [view]
 
+  id = @plan.settings.retirements.taker_for(meant_for, @plan.settings.nodes, @now)
   if edit @nodes[id] is some(node) { node.see(campaign, viewer, @now) }
   prove every other, slot in @nodes {
     if slot is some(live) { live.is_true_to(@views.and_then(view)) }
@@ -92,7 +109,7 @@ pub fn Cluster.see(edit self, id: NodeId, campaign: Campaign, viewer: u64) {
   @views = proof_only(@views.and_then(view))
 }
 
-// It's none if the node is down.
+// It's none if the node is down or has retired.
 pub fn Cluster.estimate(edit self, id: NodeId, campaigns: [Campaign], length: Millis) -> Estimate? {
   require every campaign in campaigns { campaign < @plan.settings.campaigns }
   claim if id < @nodes.size {
@@ -126,21 +143,24 @@ pub fn Cluster.estimate(edit self, id: NodeId, campaigns: [Campaign], length: Mi
 }
 
 pub fn Cluster.tick(edit self) {
-  @now += 1
-  @stop_and_start_nodes()
+  @move_to(@now + 1)
   @deliver_packets()
   @run_rounds()
 }
 
-fn Cluster.stop_and_start_nodes(edit self) {
-  // A node that starts now will vouch for this millisecond, so it can't have had a view in it yet.
-  proved require every view in @views.list { view.entry.mark.seen < @now }
+// Sets the clock, and stops and starts the nodes as planned.
+fn Cluster.move_to(edit self, now: Time) {
+  proved require now >= @now
 
+  // A node that starts now will vouch for this millisecond, so it can't have had a view in it yet.
+  proved require every view in @views.list { view.entry.mark.seen < now }
+
+  @now = now
   for id in 0..@nodes.size {
-    if @plan.crashes.any(crash => crash.node == id and crash.during.has(@now)) {
+    if @plan.is_out_of_service(id, now) {
       @nodes[id] = none
     } else if @nodes[id] is none {
-      @nodes[id] = Node.new(id, @plan.settings, @now)
+      @nodes[id] = Node.new(id, @plan.settings, now)
     }
   }
 }

@@ -2,6 +2,7 @@
 import ./estimate { Gap }
 import ./estimator { count_distinct }
 import ./network { Split }
+import ./retirements { Retirements }
 import ./sketch { Entry }
 import ./wire
 
@@ -328,4 +329,44 @@ test "news keeps moving when the sketch changes faster than the budget can carry
   }
 
   for id in 0..4 { expect named_by(edit cluster, id, 500).is_empty() }
+}
+
+fn Plan.retiring(self, by_node: List<Time?>) -> Plan {
+  Plan { ..self, settings: Settings { ..@settings, retirements: Retirements { by_node } } }
+}
+
+const clear = Weather { loss: 0, repeats: 0, max_delay: 1, budget: 200 }
+
+test "a node stops at the millisecond that it retires, and no crash's end restarts it" {
+  plan = plan_for(clear, [:crash(1, 50, 50), :crash(2, 150, 10)], 1000).retiring([0, 70, 120])
+  var cluster = Cluster.new(plan, random.new(1))
+  while cluster.now < 200 {
+    live: List<NodeId> = if cluster.now < 50 {
+      [1, 2, 3]
+    } else if cluster.now < 120 {
+      [2, 3]
+    } else {
+      [3]
+    }
+
+    expect cluster.live_nodes() == live
+    cluster.tick()
+  }
+}
+
+test "a retired node's view goes to the next node, and is lost if that one is down" {
+  plan = plan_for(clear, [:crash(0, 40, 20)], 1000).retiring([none, none, none, 10])
+  var cluster = Cluster.new(plan, random.new(1))
+  while cluster.now < 100 {
+    if cluster.now is 10 | 50 | 70 { cluster.see(3, 0, u64(cluster.now)) }
+    cluster.tick()
+    if cluster.now == 11 {
+      counts = [0, 1, 2].map(id => cluster.estimate(id, [0], 1000)?.viewers.round())
+      expect counts == [1.0, 0.0, 0.0]
+    }
+  }
+
+  for id in 0..3 {
+    expect cluster.estimate(id, [0], 1000)?.viewers.round() == 2.0
+  }
 }

@@ -8,6 +8,7 @@ import ./estimate { Estimate, Millis }
 import ./estimator
 import ./knowledge { Bulletin, Knowledge, News, NodeCount, NodeId, View, Views }
 import ./register { Time }
+import ./retirements { Retirements }
 import ./sketch { Campaign, CampaignCount, Entry, Precision }
 import ./transfer { Incoming, Outgoing }
 import ./turns { Turns }
@@ -21,6 +22,7 @@ pub data Settings {
   grace: Millis,    // how late a node's news may be before it's named
   budget: Budget,
   campaigns: CampaignCount = 1,
+  retirements: Retirements = Retirements {},
 }
 
 pub data Packet { to: NodeId, bytes: List<u8> }

@@ -33,7 +33,7 @@ pub data Comparison {
   exact: Int,
   // The estimate of one sketch that was given every view, which has no error from gossip.
   central: F64,
-  by_node: List<Estimate?>,  // It's none for a node that's down.
+  by_node: List<Estimate?>,  // It's none for a node that's down or has retired.
 }
 
 pub data Report { at: Time, windows: List<Comparison> }
