@@ -118,6 +118,15 @@ pub fn Cluster.estimate(edit self, id: NodeId, campaigns: [Campaign], length: Mi
 
   claim if succeeds { (result is none) == (@nodes[id] is none) }
 
+  // No node is named for the time since it retired.
+  claim if succeeds and result is some(answer) {
+    every gap in answer.gaps {
+      if @plan.settings.retirements.time_of(gap.node) is some(retired) and retired <= @now {
+        gap.until is some(until) and gap.from < until <= retired
+      }
+    }
+  }
+
   // The count is of ranks that allow for just the views of these campaigns that really happened
   // in the window, apart from those in the grace and those of a node that's named.
   spec window = estimate.recent(old @now, length, old @plan.settings.grace)

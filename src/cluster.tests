@@ -370,3 +370,23 @@ test "a retired node's view goes to the next node, and is lost if that one is do
     expect cluster.estimate(id, [0], 1000)?.viewers.round() == 2.0
   }
 }
+
+// Node 0 is cut off when node 2 retires, and node 1 restarts afterward.
+test "a retired node is named for what it hadn't passed on, until the window has slid past that" {
+  plan =
+    plan_for(clear, [:split(0, 0, 90, 60), :crash(1, 110, 10)], 1000).retiring([none, none, 100])
+  var cluster = Cluster.new(plan, random.new(1))
+  while cluster.now < 300 {
+    if cluster.now is 50 | 99 { cluster.see(2, 0, u64(cluster.now)) }
+    cluster.tick()
+    if cluster.now == 140 { expect named_by(edit cluster, 0, 40) == [1, 3] }
+  }
+
+  for id in [0, 1, 3] {
+    answer = cluster.estimate(id, [0], 1000) else panic("it's live")
+    expect answer.viewers.round() == 1.0
+    expect answer.gaps is [_, Gap { node: 2, from, until: some(100) }] and 80 <= from <= 99
+    expect named_by(edit cluster, id, 201) == [1, 2]
+    expect named_by(edit cluster, id, 200) == [1]
+  }
+}

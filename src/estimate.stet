@@ -7,28 +7,29 @@ import ./sketch { Campaign, Entry, Precision }
 // A length of time, in milliseconds.
 pub type Millis = Size
 
-// A window that ends now. A node is named unless its news covers all of `start..due`.
-pub data Window { start: Time, due: Time }
+// A window that ends now. A node is named unless its news covers all of `start..due`, or all of
+// that until it retired.
+pub data Window { start: Time, due: Time, end: Time }
 
 // The last `length` before `now`, or all of time if there's been less. News always takes a while to
 // arrive, so it's excused the last `grace` of that, but never more than a tenth of it, or a count
 // that named nobody could still be far too low.
 pub fn recent(now: Time, length: Millis, grace: Millis) -> Window {
-  claim result.start == max(now - length, 0)
+  claim result.start == max(now - length, 0) and result.end == now
   claim result.due == max(now - grace, (result.start + 9 * now).ceil_div(10))
 
   // However long the grace, a node with no news from inside the window can't go unnamed.
   claim if now > 0 and length > 0 { result.start < result.due <= now }
 
   elapsed = min(length, now)
-  Window { start: now - elapsed, due: now - min(grace, elapsed / 10) }
+  Window { start: now - elapsed, due: now - min(grace, elapsed / 10), end: now }
 }
 
 // The first stretch of a window that a node's news doesn't cover.
 pub data Gap {
   node: NodeId,
   from: Time,
-  until: Time?,  // This is none if there's no later news.
+  until: Time?,  // This is none if there's no later news, and the node hasn't retired.
 }
 
 pub data Estimate { viewers: F64, gaps: List<Gap> }
@@ -39,18 +40,26 @@ pub spec fn names(gaps: [Gap], node: NodeId) -> Bool {
 
 pub spec fn is_covered(known: Knowledge, node: NodeId, window: Window) -> Bool {
   every time: Time {
-    if window.start <= time < window.due { known.covers(node, time) }
+    if window.start <= time < window.due { not known.is_missing(node, time) }
   }
 }
 
+// A retirement that's still to come doesn't end a gap.
+spec fn ends_gap(known: Knowledge, node: NodeId, window: Window, time: Time) -> Bool {
+  known.covers(node, time) or (time <= window.end and known.retirements.has_retired(node, time))
+}
+
 // Whether the gap begins at the first moment of the window that its node's news doesn't cover, and
-// lasts until the next moment that it does.
+// lasts until the next moment that it does, or until the node retired.
 pub spec fn Gap.is_first_in(self, known: Knowledge, window: Window) -> Bool {
   window.start <= @from < window.due
-    and is_covered(known, @node, Window { start: window.start, due: @from })
-    and (@until is not some(until) or (@from < until and known.covers(@node, until)))
+    and known.is_missing(@node, @from)
+    and is_covered(known, @node, Window { ..window, due: @from })
+    and (@until is not some(until) or (@from < until and ends_gap(known, @node, window, until)))
     and every time: Time {
-      if time >= @from and known.covers(@node, time) { @until is some(until) and until <= time }
+      if time >= @from and ends_gap(known, @node, window, time) {
+        @until is some(until) and until <= time
+      }
     }
 }
 
@@ -123,6 +132,7 @@ pub fn of(known: Knowledge, campaigns: [Campaign], window: Window) -> Estimate {
   // No view is silently left out: either its node is named, or it's in the ranks that are counted.
   claim every view: View {
     if view.node < known.coverage.size
+        and not known.retirements.has_retired(view.node, view.entry.mark.seen)
         and known.is_honest_about(view)
         and window.start <= view.entry.mark.seen < window.due {
       names(result.gaps, view.node) or allows_for(ranks, campaigns, known.sketch.precision, view)
@@ -130,7 +140,7 @@ pub fn of(known: Knowledge, campaigns: [Campaign], window: Window) -> Estimate {
   }
 
   claim every views: Views {
-    if known.is_true_to(views) and views.list.all(view => view.node < known.coverage.size) {
+    if known.is_true_to(views) and known.is_possible(views) {
       is_accounted_for(views, campaigns, known.sketch.precision, window, ranks, result.gaps)
     }
   }
@@ -152,10 +162,16 @@ fn gaps_in(known: Knowledge, window: Window) -> List<Gap> {
   var gaps = List<Gap>()
   for node, covered in known.coverage {
     from = covered.first_missing(window.start)
-    if from < window.due {
-      gaps.push(Gap { node, from, until: covered.first_covered(from) })
+    if from < window.due and not known.retirements.has_retired(node, from) {
+      gaps.push(Gap { node, from, until: end_of_gap(known, node, from, window.end) })
     }
   }
 
   gaps
+}
+
+fn end_of_gap(known: Knowledge, node: NodeId, from: Time, now: Time) -> Time? {
+  resumes = known.coverage[node].first_covered(from)
+  retires = known.retirements.time_of(node) else return resumes
+  if retires > now { resumes } else { min(resumes else retires, retires) }
 }

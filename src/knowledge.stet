@@ -6,6 +6,7 @@
 import ./coverage { Coverage, Span }
 import ./index { Index }
 import ./register { Time }
+import ./retirements { Retirements }
 import ./sketch { CampaignCount, Entry, Precision, Sketch }
 
 // A packet has one byte for a node's id.
@@ -57,16 +58,23 @@ pub type Knowledge {
   pub readonly sketch: Sketch,
   index: Index,
   pub readonly coverage: List<Coverage>,
+  pub readonly retirements: Retirements,
 }
   claim @coverage.size <= 256 and @index.describes(@sketch)
   claim every method {
     @coverage.size == old @coverage.size
       and @sketch.precision == old @sketch.precision
       and @sketch.campaigns == old @sketch.campaigns
+      and @retirements == old @retirements
   }
 
 pub spec fn Knowledge.covers(self, node: NodeId, time: Time) -> Bool {
   node < @coverage.size and @coverage[node].has(time)
+}
+
+// A node has no views once it has retired, so there's no news to miss.
+pub spec fn Knowledge.is_missing(self, node: NodeId, time: Time) -> Bool {
+  not @covers(node, time) and not @retirements.has_retired(node, time)
 }
 
 pub spec fn Knowledge.is_honest_about(self, view: View) -> Bool {
@@ -76,6 +84,13 @@ pub spec fn Knowledge.is_honest_about(self, view: View) -> Bool {
 pub spec fn Knowledge.is_true_to(self, views: Views) -> Bool {
   (every view in views.list { @is_honest_about(view) })
     and every probe: Entry { not @sketch.reflects(probe) or is_real(probe, views) }
+}
+
+// Whether each view is of a node that was there, and hadn't retired.
+pub spec fn Knowledge.is_possible(self, views: Views) -> Bool {
+  every view in views.list {
+    view.node < @coverage.size and not @retirements.has_retired(view.node, view.entry.mark.seen)
+  }
 }
 
 // Whether it has all the entries and the news that `other` has from `start` on.
@@ -102,8 +117,9 @@ pub fn Knowledge.new(
   nodes: NodeCount,
   precision: Precision,
   campaigns: CampaignCount = 1,
+  retirements: Retirements = Retirements {},
 ) -> Knowledge {
-  claim result.coverage.size == nodes
+  claim result.coverage.size == nodes and result.retirements == retirements
   claim result.sketch.precision == precision and result.sketch.campaigns == campaigns
   claim result.is_before(0)
   claim every view: View { result.is_honest_about(view) }
@@ -112,6 +128,7 @@ pub fn Knowledge.new(
     sketch: Sketch.new(precision, campaigns),
     index: Index.new(campaigns << precision),
     coverage: List.filled(nodes, Coverage.new()),
+    retirements,
   }
 }
 

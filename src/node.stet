@@ -48,6 +48,7 @@ pub type Node {
   claim @known.coverage.size == @settings.nodes
   claim @known.sketch.precision == @settings.precision
   claim @known.sketch.campaigns == @settings.campaigns
+  claim @known.retirements == @settings.retirements
 
   // Nothing is dated in the future, so a window's count has no view from after its end.
   claim @known.is_before(@now)
@@ -116,7 +117,9 @@ pub fn Node.new(id: NodeId, settings: Settings, now: Time) -> Node {
     settings,
     started: now,
     now,
-    known: Knowledge.new(settings.nodes, settings.precision, settings.campaigns),
+    known: Knowledge.new(
+      settings.nodes, settings.precision, settings.campaigns, settings.retirements,
+    ),
     peers: List.filled(settings.nodes, Peer { incoming: Incoming.new(now) }),
     turns: Turns.new(id, settings.nodes, random.stream(now, id)),
   }
@@ -192,9 +195,7 @@ pub fn Node.estimate(edit self, campaigns: [Campaign], length: Millis, now: Time
 
   // No view is silently left out of the ranks that are counted, and none is made up.
   claim every views: Views {
-    if succeeds
-        and (old self).is_true_to(views)
-        and views.list.all(view => view.node < @settings.nodes) {
+    if succeeds and (old self).is_true_to(views) and @known.is_possible(views) {
       estimate.is_accounted_for(
         views,
         campaigns,
