@@ -390,3 +390,11 @@ test "a retired node is named for what it hadn't passed on, until the window has
     expect named_by(edit cluster, id, 200) == [1]
   }
 }
+
+test "the last node sends nothing once the others have retired" {
+  var cluster = Cluster.new(plan_for(clear, [], 1000).retiring([40, none, 50, 30]), random.new(1))
+  while cluster.now < 50 { cluster.tick() }
+  sent = cluster.network.totals.sent
+  while cluster.now < 100 { cluster.tick() }
+  expect sent > 0 and cluster.network.totals.sent == sent
+}

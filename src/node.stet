@@ -220,8 +220,10 @@ pub spec fn keeps_transfers(before: [Peer], after: [Peer]) -> Bool {
   }
 }
 
-// One round of gossip. There's no packet if the node has no peers.
+// One round of gossip. There's no packet if the node has no peers left.
 pub fn Node.round(edit self, now: Time) -> Packet? {
+  require not @settings.retirements.has_retired(@id, now)
+  claim if result is some(packet) { not @settings.retirements.has_retired(packet.to, now) }
   claim if result is some(packet) { packet.bytes.size <= old @settings.budget }
   claim every views: Views {
     if (old self).is_true_to(views) { @is_true_to(views) }
@@ -239,7 +241,7 @@ pub fn Node.round(edit self, now: Time) -> Packet? {
 
   @advance(now)
   @prune()
-  to = try @turns.next()
+  to = try @turns.next(@settings.retirements, now)
   incoming = @peers[to].incoming
   ask = Ask { sender: @id, stamp: incoming.stamp, received: incoming.received, lacks: @lacks() }
 

@@ -4,6 +4,8 @@
 // another peer. Several can be under way at once if the answers take longer than a turn.
 import random
 import ./knowledge { NodeCount, NodeId }
+import ./register { Time }
+import ./retirements { Retirements }
 
 // How many asks a peer gets at the start of its turn.
 const first_asks = 3
@@ -26,9 +28,16 @@ pub fn Turns.new(own_id: NodeId, nodes: NodeCount, take rng: random.Rng) -> Turn
   Turns { own_id, asks_left: List.filled(nodes, 0), rng }
 }
 
-// The peer for this round's ask, or none if there are no peers.
-pub fn Turns.next(edit self) -> NodeId? {
-  if @asks_left.all(left => left == 0) { @begin_turn() }
+// The peer for this round's ask, or none if there are no peers left.
+pub fn Turns.next(edit self, retirements: Retirements, now: Time) -> NodeId? {
+  claim if result is some(peer) { not retirements.has_retired(peer, now) }
+
+  // Once isn't enough, since a part that was on its way earns a retired peer more asks.
+  for peer in 0..retirements.by_node.size {
+    if retirements.has_retired(peer, now) { @asks_left[peer] = 0 }
+  }
+
+  if @asks_left.all(left => left == 0) { @begin_turn(retirements, now) }
   peer = @asks_left.find_max_by(left => left) else panic("there's a node")
   if @asks_left[peer] == 0 { return none }
   @asks_left[peer] -= 1
@@ -48,16 +57,17 @@ pub fn Turns.got_bulletin(edit self, peer: NodeId) {
 }
 
 // An unfinished transfer is kept, and resumes on that peer's next turn.
-fn Turns.begin_turn(edit self) {
+fn Turns.begin_turn(edit self, retirements: Retirements, now: Time) {
   if @is_midway { @patience *= 2 }
   @is_midway = false
-  if @waiting.is_empty() { @shuffle_peers() }
+  @waiting.retain(peer => not retirements.has_retired(peer, now))
+  if @waiting.is_empty() { @shuffle_peers(retirements, now) }
   if @waiting.pop() is some(peer) { @asks_left[peer] = first_asks }
 }
 
-fn Turns.shuffle_peers(edit self) {
+fn Turns.shuffle_peers(edit self, retirements: Retirements, now: Time) {
   for peer in 0..@asks_left.size {
-    if peer != @own_id { @waiting.push(peer) }
+    if peer != @own_id and not retirements.has_retired(peer, now) { @waiting.push(peer) }
   }
 
   @rng.shuffle(edit @waiting)

@@ -1,8 +1,14 @@
 fn among(nodes: NodeCount) -> Turns { Turns.new(0, nodes, random.new(1)) }
 
-fn asks(edit turns: Turns, rounds: Size) -> List<NodeId> {
+// Node 2 retires at 10 ms.
+const planned = Retirements { by_node: [none, none, 10] }
+
+fn asks(edit turns: Turns, rounds: Size, now: Time = 0) -> List<NodeId> {
   var asked = List<NodeId>()
-  for _ in 0..rounds { asked.push(turns.next() else panic("it has peers")) }
+  for _ in 0..rounds {
+    asked.push(turns.next(planned, now) else panic("it has peers"))
+  }
+
   asked
 }
 
@@ -10,14 +16,14 @@ fn asks(edit turns: Turns, rounds: Size) -> List<NodeId> {
 fn asks_earned(edit turns: Turns, peer: NodeId) -> Int {
   turns.got_part(peer)
   var count = 0
-  while turns.next() == peer { count += 1 }
+  while turns.next(planned, 0) == peer { count += 1 }
   _ = asks(edit turns, 2)  // the rest of the next peer's turn
   count
 }
 
 test "a node that's alone asks nobody" {
   var turns = among(1)
-  expect turns.next() is none
+  expect turns.next(planned, 0) is none
 }
 
 test "silent peers get three asks each, however long they've been silent" {
@@ -54,4 +60,19 @@ test "patience doubles when a transfer is given up, and wears off as others fini
 
   for _ in 0..100 { turns.got_bulletin(peer) }
   expect asks_earned(edit turns, peer) == 3
+}
+
+test "a retired peer's turns go to the others, even if a part of its arrives late" {
+  var turns = among(4)
+  _ = asks(edit turns, each(0..9), 9)
+  for _ in 0..10 {
+    expect not asks(edit turns, 3, 10).has(2)
+    turns.got_part(2)
+  }
+}
+
+test "a node whose peers have all retired asks nobody" {
+  var turns = among(3)
+  _ = asks(edit turns, each(0..6))
+  expect turns.next(Retirements { by_node: [none, 5, 10] }, 10) is none
 }
