@@ -398,3 +398,25 @@ test "the last node sends nothing once the others have retired" {
   while cluster.now < 100 { cluster.tick() }
   expect sent > 0 and cluster.network.totals.sent == sent
 }
+
+// The smallest ask has room for about eight missing stretches.
+test "once the longest window has slid past them, retired nodes don't slow the others' news" {
+  plan = Plan {
+    settings: Settings { nodes: 40, precision: 5, horizon: 300, grace, budget: 64 },
+    interval: 3,
+  }
+
+  var cluster = Cluster.new(
+    plan.retiring(List.filled_by(40, id => if id < 2 { none } else { 50 })),
+    random.new(1),
+  )
+  var rng = random.new(2), views = List<Sighting>()
+  while cluster.now < 600 { busy_tick(edit cluster, edit rng, edit views) }
+
+  for id in 0..2 {
+    expect named_by(edit cluster, id, 300).is_empty()
+    sent = cluster.nodes[id]?.peers[1 - id].outgoing else panic("it has answered")
+    bulletin = wire.decode_bulletin(sent.bytes) else panic("it reads back")
+    expect bulletin.news.all(item => item.node < 2 and item.span.from >= 590)
+  }
+}

@@ -245,18 +245,18 @@ pub fn Knowledge.bulletin_since(self, start: Time) -> Bulletin {
   Bulletin { entries: @index.entries_since(@sketch, start), news: @news_since(start) }
 }
 
-// The news from this span of time that isn't here, oldest first.
+// The news from this span of time that's missing, oldest first.
 pub fn Knowledge.lacks(self, within: Span) -> List<News> {
   claim is_oldest_first(result)
   claim every item in result {
     item.node < @coverage.size and within.has(item.span.from) and every time: Time {
-      if item.span.has(time) { not @covers(item.node, time) }
+      if item.span.has(time) { @is_missing(item.node, time) }
     }
   }
 
   claim every node: NodeId {
     every time: Time {
-      if node < @coverage.size and within.has(time) and not @covers(node, time) {
+      if node < @coverage.size and within.has(time) and @is_missing(node, time) {
         mentions(result, node, time)
       }
     }
@@ -264,7 +264,9 @@ pub fn Knowledge.lacks(self, within: Span) -> List<News> {
 
   var lacks = List<News>()
   for node, covered in @coverage {
-    for span in covered.holes(within) { lacks.push(News { node, span }) }
+    until = min(@retirements.time_of(node) else within.until, within.until)
+    if until <= within.from { continue }
+    for span in covered.holes(Span { ..within, until }) { lacks.push(News { node, span }) }
   }
 
   lacks.sort_by_int(item => item.span.from)
@@ -288,7 +290,7 @@ pub spec fn wants(lacks: [News], node: NodeId, time: Time) -> Bool {
 pub spec fn Knowledge.is_asked_for(self, lacks: [News], oldest: Time) -> Bool {
   (every node: NodeId {
     every time: Time {
-      if node < @coverage.size and time >= oldest and not @covers(node, time) {
+      if node < @coverage.size and time >= oldest and @is_missing(node, time) {
         wants(lacks, node, time)
       }
     }
@@ -296,7 +298,7 @@ pub spec fn Knowledge.is_asked_for(self, lacks: [News], oldest: Time) -> Bool {
     and lacks.first() is some(first)
     and first.node < @coverage.size
     and first.span.from >= oldest
-    and not @covers(first.node, first.span.from)
+    and @is_missing(first.node, first.span.from)
     and every node: NodeId {
       every time: Time { not wants(lacks, node, time) or time >= first.span.from }
     }

@@ -66,3 +66,9 @@ test "what a peer has pruned isn't sent again" {
   expect peer.sketch.entry_count() == 2
   expect sample().changes_for(lacks_of(peer.news_since(0)), 50) == Bulletin {}
 }
+
+test "a retired node's news is only lacking from before it retired" {
+  var known = Knowledge.new(4, 4, retirements: Retirements { by_node: [101, 45, 70, 100] })
+  known.merge(Bulletin { news: [news(0, 0, 100), news(2, 0, 60), news(3, 0, 100)] })
+  expect known.lacks(Span { from: 45, until: 101 }) == [news(2, 60, 70), news(0, 100, 101)]
+}

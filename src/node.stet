@@ -324,8 +324,8 @@ fn Node.advance(edit self, now: Time) {
 // Where the longest supported window begins.
 fn Node.oldest(self) -> Time { max(@now - @settings.horizon, 0) }
 
-// The current millisecond is included. Nobody has news of that yet, so the list is never empty,
-// which would ask for everything.
+// The current millisecond is included. Even its own news of that is missing, so the list is never
+// empty, which would ask for everything.
 fn Node.lacks(self) -> List<News> { @known.lacks(Span { from: @oldest(), until: @now + 1 }) }
 
 fn Node.prune(edit self) {
