@@ -79,6 +79,11 @@ test "a mistake in the options is explained" with scenarios {
     ("--nodes 257", "--nodes"),
     ("--log missing.csv", "can't be read"),
     ("--reach shoes", "--reach needs --log"),
+    ("--retire 5@1s", "--retire names a node that isn't there"),
+    ("--duration 1m --retire 4@60001ms", "--retire has a time after"),
+    ("--retire 4@1s --retire 4@4m", "--retire has a time after"),
+    ("--nodes 3 --retire 0,1@10s --retire 2@1m", "--retire has to leave a node"),
+    ("--nodes 1 --retire 0@3m", "--retire has to leave a node"),
   )
 
   with_tool(() => {
@@ -189,6 +194,7 @@ test "a bad log, or an option that can't go with it, is refused" with scenarios 
     (good, "--reach shoes+", "has an empty name"),
     (good, "--reach=", "has an empty name"),
     (good, "--crash 0@2s..3s", "begins after the run has ended"),
+    (good, "--retire 0@1001ms --csv", "--retire has a time after"),
   )
 
   with_tool(() => {
@@ -365,4 +371,183 @@ test "a view at a node that's down is in the exact and central counts alone" wit
     """
 
   with_tool(() => { expect replay(log, "{arguments} --csv") == csv_of(counts) })
+}
+
+test "a badly written retirement is refused" with scenarios {
+  value = each(
+    "",
+    "3",
+    "3@",
+    "@1s",
+    "3,@1s",
+    "-1@1s",
+    "256@1s",
+    "a@1s",
+    "3@1",
+    "3@-1s",
+    "3@1500us",
+    "3@1s..2s",
+    "3@1s@2s",
+  )
+  with_tool(() => {
+    result = run_command("--retire={value}")
+    expect result.exit_code == 2 and result.stdout == "" and result.stderr.contains("--retire")
+  })
+}
+
+const quick = "--loss 0 --interval 20ms --delay 5ms"
+
+test "a retired node isn't named, and its logged views wrap round to node 0" with scenarios {
+  log = "6000,0,shoes,1\n7000,2,shoes,2\n16000,1,shoes,3\n17000,2,shoes,4\n18000,2,shoes,5\n"
+  arguments = "--nodes 3 --calm --retire 2@10s --duration 20s --every 10s --window 5s"
+  counts = """
+    10000,5000,shoes,exact,2,
+    10000,5000,shoes,central,2,
+    10000,5000,shoes,0,2,
+    10000,5000,shoes,1,2,
+    10000,5000,shoes,2,,
+    20000,5000,shoes,exact,3,
+    20000,5000,shoes,central,3,
+    20000,5000,shoes,0,3,
+    20000,5000,shoes,1,3,
+    20000,5000,shoes,2,,
+    """
+
+  with_tool(() => {
+    expect replay(log, "{arguments} {quick} --csv") == csv_of(counts)
+  })
+}
+
+test "nodes may retire at the start, and the last one then sends nothing" with scenarios {
+  log = "0,0,shoes,1\n1000,1,shoes,2\n2000,2,shoes,3\n"
+  arguments = "--nodes 3 --calm --retire 2,0@0s --duration 4s --window 5s"
+  output = """
+    3 nodes, with sketches of 1,024 registers and a standard error of 3.3%.
+    They gossip every 100ms, in packets of up to 1,200 bytes.
+    The network loses 10% of packets, repeats 5%, and takes up to 40ms.
+    At 0s, node 0 retires.
+    At 0s, node 2 retires.
+
+    At 4s                      viewers  error  missing news
+      shoes, last 5s  exact          3
+                      central        3   0.0%
+                      node 0   retired
+                      node 1         3   0.0%
+                      node 2   retired
+
+    Estimates              count  mean error  worst error
+      by a central sketch      1        0.0%         0.0%
+      that name nobody         1        0.0%         0.0%
+      that name a node         0
+
+    3 views, 0 packets: 0 lost, 0 repeated, 0 stopped by a split.
+    The packets had 0 bytes in all, and the largest had 0.
+    """
+
+  with_tool(() => {
+    expect replay(log, arguments) == CommandResult { exit_code: 0, stdout: "{output}\n" }
+  })
+}
+
+test "a retirement is known across a split, and moves views to the far side" with scenarios {
+  log = "6000,1,shoes,1\n6500,1,hats,2\n7000,2,hats,1\n7500,3,hats,3\n8000,1,shoes,4\n"
+  arguments = "--nodes 4 --retire 1,3@2s --split 0@1s..30s"
+    + " --duration 10s --every 10s --window 5s --reach shoes+hats --reach hats"
+  counts = """
+    10000,5000,shoes+hats,exact,4,
+    10000,5000,shoes+hats,central,4,
+    10000,5000,shoes+hats,0,1,2
+    10000,5000,shoes+hats,1,,
+    10000,5000,shoes+hats,2,3,0
+    10000,5000,shoes+hats,3,,
+    10000,5000,hats,exact,3,
+    10000,5000,hats,central,3,
+    10000,5000,hats,0,1,2
+    10000,5000,hats,1,,
+    10000,5000,hats,2,2,0
+    10000,5000,hats,3,,
+    """
+
+  with_tool(() => {
+    expect replay(log, "{arguments} {quick} --csv") == csv_of(counts)
+  })
+}
+
+test "a node retires at its earlier time, which is known after a restart" with scenarios {
+  log = "6000,2,shoes,1\n7000,1,shoes,2\n8500,2,shoes,3\n"
+  arguments = "--nodes 3 --retire 2@9s --retire 2@3s --crash 2@1s..8s --crash 0@2s..4s"
+    + " --duration 10s --every 10s --window 5s"
+  counts = """
+    10000,5000,shoes,exact,3,
+    10000,5000,shoes,central,3,
+    10000,5000,shoes,0,3,
+    10000,5000,shoes,1,3,
+    10000,5000,shoes,2,,
+    """
+
+  with_tool(() => {
+    expect replay(log, "{arguments} {quick} --csv") == csv_of(counts)
+  })
+}
+
+test "a retired node's view goes to the next one even if that's down" with scenarios {
+  log = "6000,0,shoes,1\n7000,1,shoes,2\n"
+  arguments = "--nodes 3 --retire 1@1s --crash 2@3s..20s --duration 10s --every 10s --window 5s"
+  counts = """
+    10000,5000,shoes,exact,2,
+    10000,5000,shoes,central,2,
+    10000,5000,shoes,0,1,2
+    10000,5000,shoes,1,,
+    10000,5000,shoes,2,,
+    """
+
+  with_tool(() => {
+    expect replay(log, "{arguments} {quick} --csv") == csv_of(counts)
+  })
+}
+
+test "made-up views go to the nodes that haven't retired" with scenarios {
+  arguments = "--nodes 3 --calm --retire 0@2s --rate 1000 --audience 5"
+    + " --duration 10s --every 10s --window 5s"
+  counts = """
+    10000,5000,,exact,5,
+    10000,5000,,central,5,
+    10000,5000,,0,,
+    10000,5000,,1,5,
+    10000,5000,,2,5,
+    """
+
+  with_tool(() => {
+    expect run_command("{arguments} {quick} --csv") == csv_of(counts)
+  })
+}
+
+test "a retirement leaves the usual faults alone, and ends a crashed node's gap" with scenarios {
+  arguments = "--nodes 2 --duration 20s --every 6s --window 6s --rate 0 --retire 1@13s"
+  with_tool(() => {
+    lines =
+      run_command("{arguments} {quick}").stdout.lines().map(line => line.words().list().join(" "))
+    expect lines[3..7] == [
+      "From 5s to 8s, node 0 is split from the rest.",
+      "From 11s to 14s, node 1 is down, and it restarts with an empty memory.",
+      "At 13s, node 1 retires.",
+      "",
+    ]
+
+    // These are the reports at 12s, 18s and 20s.
+    expect lines.filter(line => line.starts_with("node"))[2..] == [
+      "node 0 0 - node 1 since 10.984s",
+      "node 1 down",
+      "node 0 0 - node 1 from 12s to 13s",
+      "node 1 retired",
+      "node 0 0 -",
+      "node 1 retired",
+    ]
+  })
+}
+
+test "a node may retire at the very end of the run" with scenarios {
+  with_tool(() => {
+    expect run_command("{short} --retire 0@10s").stdout.contains("node 0   retired\n")
+  })
 }

@@ -7,7 +7,9 @@ import ./estimate { Millis }
 import ./knowledge { NodeCount, NodeId }
 import ./network { Conditions, Percent, Split }
 import ./node { Settings }
+import ./register { Time }
 import ./report
+import ./retirements { Retirements }
 import ./simulation { MadeUp, Reach, Scenario, Traffic }
 import ./sketch { Campaign, Precision }
 import ./view_log { ViewLog }
@@ -42,6 +44,7 @@ pub data Options {
   delay: Length = 40ms,       // the longest that a packet takes
   split: List<Outage>,        // cut some nodes off from the rest, as in 0,1@45s..1m10s
   crash: List<Outage>,        // stop some nodes and restart them, as in 4@1m40s..2m
+  retire: List<Retirement>,   // take some nodes out of service for good, as in 3,4@1m
   calm: Bool,                 // have no split and no crash
   seed: Int = 1,              // the same seed gives the same run
   csv: Bool,                  // print only the counts, as CSV
@@ -53,7 +56,8 @@ pub data Options {
 pub Options is cli.Cli {
   reach as "--reach NAME+NAME",
   split as "--split NODES@FROM..UNTIL",
-  crash as "--crash NODES@FROM..UNTIL"
+  crash as "--crash NODES@FROM..UNTIL",
+  retire as "--retire NODES@TIME"
 }
 
 // Some nodes and a span of time, as in 0,1@45s..1m10s.
@@ -63,19 +67,38 @@ pub Outage is Shown, FromText {
   misfit = "has to be nodes, a start and a later end, as in 0,1@45s..1m10s"
 
   fn text(self) -> Text {
-    nodes = @nodes.map(id => "{id}").join(",")
-    "{nodes}@{report.duration(@during.from)}..{report.duration(@during.until)}"
+    "{nodes_text(@nodes)}@{report.duration(@during.from)}..{report.duration(@during.until)}"
   }
 
   fn read(text: Str) -> Outage? {
     (ids, some(times)) = text.cut('@') else return none
     (start, some(end)) = times.cut_text("..") else return none
-    var nodes = List<NodeId>()
-    for id in ids.split(',') { nodes.push_unique(try NodeId.of(try id.parse_digits(10))) }
     (from, until) = (try parse_time(start), try parse_time(end))
     if from >= until { return none }
-    Outage { nodes, during: Span { from, until } }
+    Outage { nodes: try parse_nodes(ids), during: Span { from, until } }
   }
+}
+
+// Some nodes and a time, as in 3,4@1m.
+pub data Retirement { nodes: List<NodeId>, at: Time }
+
+pub Retirement is Shown, FromText {
+  misfit = "has to be nodes and a time, as in 3,4@1m"
+
+  fn text(self) -> Text { "{nodes_text(@nodes)}@{report.duration(@at)}" }
+
+  fn read(text: Str) -> Retirement? {
+    (ids, some(at)) = text.cut('@') else return none
+    Retirement { nodes: try parse_nodes(ids), at: try parse_time(at) }
+  }
+}
+
+fn nodes_text(nodes: [NodeId]) -> Text { nodes.map(id => "{id}").join(",") }
+
+fn parse_nodes(text: Str) -> List<NodeId>? {
+  var nodes = List<NodeId>()
+  for id in text.split(',') { nodes.push_unique(try NodeId.of(try id.parse_digits(10))) }
+  nodes
 }
 
 fn parse_time(text: Str) -> Millis? {
@@ -83,11 +106,14 @@ fn parse_time(text: Str) -> Millis? {
   wait.ms()
 }
 
-pub table Mistake | message: LogLine {
-  unknown_node    | "--split or --crash names a node that isn't there. Nodes are numbered from 0"
-  nothing_to_cut  | "--split has to leave a node on the other side"
-  starts_too_late | "--split or --crash begins after the run has ended"
-  not_calm        | "--calm can't go with --split or --crash"
+pub table Mistake  | message: LogLine {
+  unknown_node     | "--split or --crash names a node that isn't there. Nodes are numbered from 0"
+  nothing_to_cut   | "--split has to leave a node on the other side"
+  starts_too_late  | "--split or --crash begins after the run has ended"
+  not_calm         | "--calm can't go with --split or --crash"
+  unknown_retiree  | "--retire names a node that isn't there. Nodes are numbered from 0"
+  retires_too_late | "--retire has a time after the run has ended"
+  nobody_left      | "--retire has to leave a node in service"
 }
 
 pub type BadReach = empty_name(label: Text) | unknown_name(Text)
@@ -119,6 +145,7 @@ pub fn Options.scenario(self, take log: ViewLog?) -> Scenario {
       grace: @grace.ms(),
       budget: @budget,
       campaigns: log?.campaigns.size else 1,
+      retirements: @retirements(duration),
     },
     interval: @interval.ms(),
     conditions: Conditions {
@@ -182,6 +209,18 @@ fn Options.check_outages(self, duration: Millis) {
   }
 
   if @split.any(split => split.nodes.size == @nodes) { fail Mistake.nothing_to_cut }
+}
+
+fn Options.retirements(self, duration: Millis) -> Retirements {
+  var planned = Retirements {}
+  for retirement in @retire {
+    if retirement.nodes.any(id => id >= @nodes) { fail Mistake.unknown_retiree }
+    if retirement.at > duration { fail Mistake.retires_too_late }
+    for id in retirement.nodes { planned.add(id, retirement.at) }
+  }
+
+  if planned.retired_by(duration).size == @nodes { fail Mistake.nobody_left }
+  planned
 }
 
 // The splits and the crashes. By default, the first half of the nodes is cut off, and later the

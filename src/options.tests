@@ -17,6 +17,7 @@ test "each option reaches the scenario, and the longest window is the one that's
     delay: 17ms,
     split: [Outage { nodes: [0, 2], during: Span { from: 18, until: 19 } }],
     crash: [Outage { nodes: [1], during: Span { from: 20, until: 21 } }],
+    retire: [Retirement { nodes: [2], at: 23 }],
     calm: false,
     seed: 22,
     csv: false,
@@ -24,7 +25,14 @@ test "each option reaches the scenario, and the longest window is the one that's
 
   expect options.scenario(none) == Scenario {
     plan: Plan {
-      settings: Settings { nodes: 3, precision: 6, horizon: 7000, grace: 14, budget: 77 },
+      settings: Settings {
+        nodes: 3,
+        precision: 6,
+        horizon: 7000,
+        grace: 14,
+        budget: 77,
+        retirements: Retirements { by_node: [none, none, 23] },
+      },
       interval: 13,
       conditions: Conditions {
         loss: 15,

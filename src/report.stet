@@ -33,6 +33,10 @@ pub fn introduction(scenario: Scenario) -> Text {
     )
   }
 
+  for node, retires in settings.retirements.by_node {
+    if retires is some(at) { lines.push("At {duration(at)}, node {node} retires.") }
+  }
+
   lines.join("\n") + "\n"
 }
 
@@ -43,7 +47,9 @@ pub fn comparisons(report: Report) -> Text {
   for window in report.windows {
     rows.push(["  {title(window)}", "exact", window.exact.with_commas()])
     rows.push(count_row("central", window.central, window.exact))
-    for id, answer in window.by_node { rows.push(node_row("node {id}", answer, window.exact)) }
+    for id, answer in window.by_node {
+      rows.push(node_row("node {id}", answer, report.retired.has(id), window.exact))
+    }
   }
 
   unicode.format_table(rows, [:left, :left, :right, :right, :left])
@@ -54,8 +60,8 @@ fn title(window: Comparison) -> Text {
   if window.label is some(label) { "{label}, {last}" } else { last }
 }
 
-fn node_row(name: Str, answer: Estimate?, exact: Int) -> List<Text> {
-  estimate = answer else return ["", name, "down"]
+fn node_row(name: Str, answer: Estimate?, has_retired: Bool, exact: Int) -> List<Text> {
+  estimate = answer else return ["", name, if has_retired { "retired" } else { "down" }]
   var row = count_row(name, estimate.viewers, exact)
   if not estimate.gaps.is_empty() { row.push(estimate.gaps.map(describe).join(", ")) }
   row
@@ -86,7 +92,7 @@ pub fn csv_lines(report: Report) -> Text {
   lines
 }
 
-// The viewers and the named nodes, which are both empty for a node that's down.
+// The viewers and the named nodes, which are both empty for a node that's down or has retired.
 fn csv_answer(answer: Estimate?) -> Text {
   estimate = answer else return ","
   named = estimate.gaps.map(gap => "{gap.node}").join(" ")

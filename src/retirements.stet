@@ -14,6 +14,16 @@ pub fn Retirements.has_retired(self, node: NodeId, now: Time) -> Bool {
   now >= (@time_of(node) else return false)
 }
 
+// The nodes that have retired, in order.
+pub fn Retirements.retired_by(self, now: Time) -> List<NodeId> {
+  var retired = List<NodeId>()
+  for node in 0..@by_node.size {
+    if @has_retired(node, now) { retired.push(node) }
+  }
+
+  retired
+}
+
 // A node that's added twice retires at the earlier time.
 pub fn Retirements.add(edit self, node: NodeId, at: Time) {
   claim every other: NodeId {

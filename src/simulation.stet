@@ -36,7 +36,7 @@ pub data Comparison {
   by_node: List<Estimate?>,  // It's none for a node that's down or has retired.
 }
 
-pub data Report { at: Time, windows: List<Comparison> }
+pub data Report { at: Time, windows: List<Comparison>, retired: List<NodeId> = [] }
 
 // Traffic swells and ebbs by half over this long, so that the counts have something to follow.
 const wave_ms = 150_000
@@ -79,7 +79,7 @@ pub fn Simulation.next_report(edit self) -> Report? {
     for length in copy @scenario.windows { windows.push(@compare(reach, length)) }
   }
 
-  Report { at, windows }
+  Report { at, windows, retired: @scenario.plan.settings.retirements.retired_by(at) }
 }
 
 fn Simulation.show_views(edit self) {
