@@ -420,3 +420,62 @@ test "once the longest window has slid past them, retired nodes don't slow the o
     expect bulletin.news.all(item => item.node < 2 and item.span.from >= 590)
   }
 }
+
+data Exit { node: SmallId, at: Early }
+
+// The survivor's own exits are left out, since the command refuses to retire every node.
+fn times_of(exits: [Exit], survivor: SmallId) -> List<Time?> {
+  List.filled_by(4, id => {
+    exits.filter(exit => exit.node == id and id != survivor).map(exit => Time(exit.at)).min()
+  })
+}
+
+test "whatever fails, a retired node's views are counted or named, but its time since isn't" (
+  weather: Weather,
+  faults: Faults,
+  exits: List<Exit>,
+  survivor: SmallId,
+  seed: Int,
+) {
+  set_time_limit(120s)
+  times = times_of(exits, survivor)
+  var cluster = Cluster.new(plan_for(weather, faults, 200).retiring(times), random.stream(seed, 0))
+  var rng = random.stream(seed, 1), views = List<Sighting>()
+  while cluster.now < 500 {
+    busy_tick(edit cluster, edit rng, edit views)
+    if cluster.now % 11 != 0 { continue }
+    length = rng.between(1, 200)
+    check_estimates(edit cluster, views, [0], length)
+    for id in cluster.live_nodes() {
+      expect cluster.now < (times[id] else 1000)
+      answer = cluster.estimate(id, [0], length) else panic("it's live")
+      for gap in answer.gaps {
+        if times[gap.node] is some(retired) and retired <= cluster.now {
+          expect gap.until is some(until) and cluster.now - length <= gap.from < until <= retired
+        }
+      }
+    }
+  }
+}
+
+test "after faults and retirements, the nodes that are left hold the same sketch" (
+  weather: Weather,
+  faults: Faults,
+  exits: List<Exit>,
+  survivor: SmallId,
+  seed: Int,
+) {
+  set_time_limit(120s)
+  times = times_of(exits, survivor)
+  var cluster =
+    Cluster.new(plan_for(weather, faults, 10_000).retiring(times), random.stream(seed, 0))
+  var rng = random.stream(seed, 1), views = List<Sighting>()
+  while cluster.now < 450 { busy_tick(edit cluster, edit rng, edit views) }
+  while cluster.now < 2000 { cluster.tick() }
+
+  held = cluster.entries_since(0)
+  expect held.size == times.count(at => at is none) and held.all(other => other == held[0])
+
+  // Nothing is lost once every fault and retirement is over.
+  expect cluster.entries_since(400)[0] == central_entries_since(views, 400)
+}

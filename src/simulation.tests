@@ -2,6 +2,7 @@ import ./cluster { Crash }
 import ./coverage { Span }
 import ./network { Conditions, Split }
 import ./node { Settings }
+import ./retirements { Retirements }
 
 const settings = Settings { nodes: 3, precision: 8, horizon: 2000, grace: 200, budget: 400 }
 
@@ -243,5 +244,46 @@ test "once the news is in, each node counts a combination as one campaign, and n
       expect answer?.viewers == plain_count(had)
       expect answer?.gaps.map(gap => Int(gap.node)) == if is_in_window { [2] } else { List<Int>() }
     }
+  }
+}
+
+fn Scenario.retiring(self, by_node: List<Time?>) -> Scenario {
+  var changed = copy self
+  changed.plan.settings.retirements = Retirements { by_node }
+  changed
+}
+
+// As the ticket puts it: the next higher node that hasn't retired by then, wrapping round to 0.
+fn passed_on(row: Row, times: [Time?]) -> Row {
+  var node = row.node
+  while times[node] is some(at) and at <= row.time { node = (node + 1) % 3 }
+  Row { ..row, node }
+}
+
+test "retirements move a log's views to other nodes, and change no total or central count" (
+  rows: List<Row>,
+  first: Early,
+  second: Early?,
+  survivor: Few,
+  crashes_at: Early,
+  seed: Int,
+) {
+  set_time_limit(120s)
+  var times: List<Time?> = [none, none, none]
+  times[(survivor + 1) % 3] = first
+  times[(survivor + 2) % 3] = second.map(at => Time(at))
+  down = Span { from: crashes_at, until: crashes_at + 5 }
+  scenario = replay_of(rows, 12, 0, down, seed)
+  moved = replay_of(rows.map(row => passed_on(row, times)), 12, 0, down, seed)
+  var usual = Simulation.new(scenario), retiring = Simulation.new(scenario.retiring(times))
+  for expected in reports_of(moved.retiring(times)) {
+    expect retiring.next_report() == expected
+    without = usual.next_report() else panic("the runs are as long")
+    expect retiring.views == usual.views
+    expect expected.windows.map(window => (window.exact, window.central))
+      == without.windows.map(window => (window.exact, window.central))
+
+    // Until a node retires, the plan makes no difference at all.
+    if expected.retired.is_empty() { expect expected == without }
   }
 }
