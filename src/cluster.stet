@@ -91,14 +91,17 @@ pub fn Cluster.live_nodes(self) -> List<NodeId> {
 pub fn Cluster.see(edit self, meant_for: NodeId, campaign: Campaign, viewer: u64) {
   require campaign < @plan.settings.campaigns
   spec precision = old @plan.settings.precision
-  spec view = View {
-    node: (old @plan.settings.retirements).taker_for(meant_for, old @plan.settings.nodes, old @now),
-    entry: sketch.entry_for(viewer, old @now, precision).in_campaign(campaign, precision),
-  }
-
-  claim @views.list == old @views.list + [view]
+  spec entry = sketch.entry_for(viewer, old @now, precision).in_campaign(campaign, precision)
+  claim @views.list
+    == old @views.list + [
+      View {
+        node: @plan.settings.retirements.taker_for(meant_for, @plan.settings.nodes, @now),
+        entry,
+      },
+    ]
 
   id = @plan.settings.retirements.taker_for(meant_for, @plan.settings.nodes, @now)
+  spec view = View { node: id, entry }
   if edit @nodes[id] is some(node) { node.see(campaign, viewer, @now) }
   prove every other, slot in @nodes {
     if slot is some(live) { live.is_true_to(@views.and_then(view)) }
@@ -152,6 +155,11 @@ pub fn Cluster.estimate(edit self, id: NodeId, campaigns: [Campaign], length: Mi
 }
 
 pub fn Cluster.tick(edit self) {
+  // A node that has retired sends nothing.
+  claim before Network.send(_, from, _, now) {
+    not (old @plan.settings.retirements).has_retired(from, now)
+  }
+
   @move_to(@now + 1)
   @deliver_packets()
   @run_rounds()

@@ -4,6 +4,7 @@ import unicode
 import ./coverage { Span }
 import ./estimate { Estimate, Gap, Millis }
 import ./estimator
+import ./knowledge { NodeId }
 import ./simulation { Comparison, Report, Scenario, Simulation }
 
 pub fn introduction(scenario: Scenario) -> Text {
@@ -48,7 +49,7 @@ pub fn comparisons(report: Report) -> Text {
     rows.push(["  {title(window)}", "exact", window.exact.with_commas()])
     rows.push(count_row("central", window.central, window.exact))
     for id, answer in window.by_node {
-      rows.push(node_row("node {id}", answer, report.retired.has(id), window.exact))
+      rows.push(node_row("node {id}", answer, report.retired.has(NodeId(id)), window.exact))
     }
   }
 

@@ -123,6 +123,25 @@ fn Simulation.show(edit self, node: NodeId, campaign: Campaign, viewer: u64) {
   @central.merge([sketch.entry_for(viewer, now, precision).in_campaign(campaign, precision)])
 }
 
+fn after_showing(simulation: Simulation, view: LoggedView) -> Simulation {
+  var after = copy simulation
+  after.show(view.node, view.campaign, view.viewer)
+  after
+}
+
+spec fn counts_alike(a: Simulation, b: Simulation) -> Bool {
+  a.views == b.views and identical(a.last_seen, b.last_seen) and identical(a.central, b.central)
+}
+
+// A view adds the same to the total, and to the exact and central counts, whoever has retired.
+pub proof fn retirements_change_no_count(a: Simulation, b: Simulation, view: LoggedView) {
+  require counts_alike(a, b) and a.cluster.now == b.cluster.now
+  require a.scenario.plan.settings.precision == b.scenario.plan.settings.precision
+  claim if after_showing(a, view) returns first {
+    if after_showing(b, view) returns second { counts_alike(first, second) }
+  }
+}
+
 fn Simulation.forget_old_viewers(edit self) {
   // No viewer is dropped from the longest window, and none is added.
   claim @last_seen.size == old @last_seen.size

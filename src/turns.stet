@@ -34,6 +34,12 @@ pub fn Turns.next(edit self, retirements: Retirements, now: Time) -> NodeId? {
 
   // Once isn't enough, since a part that was on its way earns a retired peer more asks.
   for peer in 0..retirements.by_node.size {
+    invariant every earlier in 0..min(peer, 256) {
+      if earlier < @asks_left.size and retirements.has_retired(earlier, now) {
+        @asks_left[earlier] == 0
+      }
+    }
+
     if retirements.has_retired(peer, now) { @asks_left[peer] = 0 }
   }
 
@@ -58,6 +64,11 @@ pub fn Turns.got_bulletin(edit self, peer: NodeId) {
 
 // An unfinished transfer is kept, and resumes on that peer's next turn.
 fn Turns.begin_turn(edit self, retirements: Retirements, now: Time) {
+  claim @asks_left.size == old @asks_left.size
+  claim every peer in 0..min(@asks_left.size, 256) {
+    if retirements.has_retired(peer, now) { @asks_left[peer] == (old @asks_left)[peer] }
+  }
+
   if @is_midway { @patience *= 2 }
   @is_midway = false
   @waiting.retain(peer => not retirements.has_retired(peer, now))
@@ -66,6 +77,11 @@ fn Turns.begin_turn(edit self, retirements: Retirements, now: Time) {
 }
 
 fn Turns.shuffle_peers(edit self, retirements: Retirements, now: Time) {
+  claim @asks_left == old @asks_left
+  claim every peer in @waiting {
+    (old @waiting).has(peer) or not retirements.has_retired(peer, now)
+  }
+
   for peer in 0..@asks_left.size {
     if peer != @own_id and not retirements.has_retired(peer, now) { @waiting.push(peer) }
   }
