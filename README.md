@@ -4,7 +4,7 @@ Bidding nodes estimate how many different viewers a campaign, or any combination
 in any recent window. Each keeps sliding HyperLogLog sketches, and gossips their changes in small
 packets, which hold bit patterns and times but no viewers. The command runs several nodes on a
 simulated network, with made-up views or a log of your own, and compares their estimates with exact
-counts through losses, splits and restarts.
+counts through losses, splits, restarts and retirements.
 
 ## Running it
 `stet build` writes the program to tmp/main.
@@ -46,6 +46,30 @@ more traffic, a larger sketch or a smaller budget, and once it's later than the 
 name those nodes. Raise `--budget` or lower `--interval` to catch up. Changes come from a peer at one
 packet for each round trip, so on a slow network it's the budget that helps most.
 
+## Retiring a node
+    tmp/main --calm --window 1m --retire 3,4@1m
+
+`--retire` takes nodes out of service for good, at any time from `0s` to the end of the run. It can be
+repeated, and a node that's given twice retires at the earlier time. At least one node has to stay. It
+can go with `--calm`, and leaves the default split and crash as they are.
+
+From then on the node takes no views, sends nothing and never restarts, and the others stop asking it.
+Made-up views go to the nodes that are up. A logged view at a retired node goes to the next higher node
+that hasn't retired, wrapping round to 0, even if that one is down.
+
+Every node knows the plan, so no estimate names a node for the time since it retired. But the views
+that it hadn't passed on are gone, so it's named for those last moments until the window has slid past
+them, which here is at 2m:
+
+    At 1m30s            viewers  error  missing news
+      last 1m  exact    127,207
+               central  119,257  -6.2%
+               node 0   118,681  -6.7%  node 3 from 59.639s to 1m, node 4 from 59.093s to 1m
+               node 1   118,690  -6.7%  node 3 from 59.639s to 1m, node 4 from 59.093s to 1m
+               node 2   118,790  -6.6%  node 3 from 59.639s to 1m, node 4 from 59.093s to 1m
+               node 3   retired
+               node 4   retired
+
 ## Replaying a log
     tmp/main --log views.csv                                   # every campaign, in byte order
     tmp/main --log views.csv --reach shoes --reach shoes+hats  # just these, in this order
@@ -69,7 +93,7 @@ views from then on are left out. It still has a split and a crash, unless you ch
 `--reach shoes+hats` counts the viewers who saw either campaign, each of them once.
 
 `--csv` works without a log too. It prints a line for each count, with times in milliseconds.
-`missing` lists the nodes that an estimate names, and a node that's down has no `viewers`:
+`missing` lists the nodes that an estimate names, and a node that's down or retired has no `viewers`:
 
     at,window,campaigns,source,viewers,missing
     12000,20000,shoes+hats,exact,3,
@@ -112,9 +136,9 @@ name the late nodes. A lower `--precision` makes busy campaigns cheaper, and the
   rank. A register drops an entry once another is at least as rare and as new, or once it's older
   than the longest window. Each campaign has its own registers, and a combination takes the highest
   rank that any of its campaigns has in each. An index lets a round skip the idle ones.
-- **News** (coverage, knowledge, estimate). Beside its sketch, a node keeps the spans of time for
-  which it has all of each node's views, in every campaign. An estimate names the nodes whose spans
-  don't cover it.
+- **News** (coverage, knowledge, retirements, estimate). Beside its sketch, a node keeps the spans of
+  time for which it has all of each node's views, in every campaign. An estimate names the nodes whose
+  spans don't cover it. No news is expected or asked for from after a node has retired.
 - **Gossip** (wire, transfer, turns, node). In each round, a node tells one peer which spans it
   lacks, oldest first. The peer makes a *bulletin* of all that it knows from the first of those that
   it can fill. The node fetches that a packet at a time, and merges it once it's whole. It stays
@@ -136,13 +160,14 @@ All of this holds for each campaign, and for each combination of them.
 
 **An estimate**
 - Its count is worked out from the node's ranks over the campaigns and the window that were asked for.
-- It names each node whose news, as this node has it, doesn't cover the window up to the grace, and
-  no other. It names each once, with the exact start and end of the first stretch that's missing. A
-  node only names itself for a time before it started.
-- In every run of the cluster, whatever is lost, repeated, delayed, split or restarted, those ranks
-  allow for each view of those campaigns in the window from before the grace, unless its node is named
-  for a gap that began by then. That includes a view at a node that was down. And no rank is higher
-  than that of a real view of those campaigns since the window began, so gossip never inflates one.
+- It names each node whose news, as this node has it, doesn't cover the window up to the grace, or
+  up to that node's retirement if that's sooner, and no other. It names each once, with the exact start
+  and end of the first stretch that's missing. A node only names itself for a time before it started.
+- In every run of the cluster, whatever is lost, repeated, delayed, split, restarted or retired, those
+  ranks allow for each view of those campaigns in the window from before the grace, unless its node is
+  named for a gap that began by then. That includes a view at a node that was down, or that has since
+  retired. And no rank is higher than that of a real view of those campaigns since the window began,
+  so gossip never inflates one.
 
 **Gossip**
 - No packet that a node sends is larger than the budget.
@@ -152,12 +177,19 @@ All of this holds for each campaign, and for each combination of them.
 - Parts and bulletins read back as they were written. So does an ask, though the end of its list may
   be left out. No bytes can make decoding panic.
 - At any budget, a node asks for all the news of the longest window that it lacks, and for nothing
-  from before the first of that.
+  from before the first of that. It doesn't lack a node's news from after that node retired.
 - Two bulletins for one peer never share a stamp, even across a restart, so they're never spliced.
   A node takes no bulletin from before it started.
 - The changes that are worked out for an ask have all the news it asks for that the node has, with
   the entries that back that news, and nothing from before the first of it. That a node answers
   with those changes is only tested.
+
+**A retirement**
+- No estimate names a node for the time since it retired.
+- From that millisecond on, the node is never up, has no views and sends nothing, and no node's round
+  asks it. A view that's meant for it goes to the next higher node that hasn't retired, wrapping round.
+- Playing a view adds the same to the total, and to the exact and central counts, whoever has retired.
+  That a whole log then gives the same counts is only tested.
 
 **The simulation**
 - Forgetting old viewers drops none from the longest window of the exact counts.
@@ -177,6 +209,9 @@ All of this holds for each campaign, and for each combination of them.
 - After generated losses, repeats, delays, splits and crashes, the nodes hold identical sketches,
   also while they prune. It's the central sketch if there was no crash, or once the longest window
   has slid past the faults.
+- After generated retirements among those faults, the nodes that are left hold identical sketches.
+  Once the longest window has slid past them, retired nodes don't slow the others' news, even at the
+  smallest budget.
 - Up to 48 nodes agree in the time that twenty transfers of a sketch take, with up to 70% loss and
   with round trips far longer than the interval.
 - A node that's up to date isn't sent its sketch again, even at the smallest budget and with a few
@@ -187,8 +222,8 @@ All of this holds for each campaign, and for each combination of them.
 - The exact and central counts agree with a list of every view, for each window and each combination
   at each millisecond. No node has a view that came to one that was down.
 - More campaigns take no more packets, and the budgets in the worked example are enough.
-- That the simulated faults happen as planned, the options, reading a log, finding the campaigns that
-  `--reach` names, and the printed reports.
+- That the simulated faults happen as planned, the options (including the plan that `--retire` gives),
+  reading a log, finding the campaigns that `--reach` names, and the printed reports.
 
 ## What's checked as it runs
 Each packet is checked as it arrives, and refused if it's malformed, names a node or a register that

@@ -19,6 +19,11 @@ grep -q '^1,000,000 views' out || fail "not every view was played"
 "$PROGRAM" --log views.csv --duration 3m > out
 tac views.csv | "$PROGRAM" --log /dev/stdin --duration 3m | cmp - out || fail "the order mattered"
 
+# Retiring nodes changes neither the total nor the exact and central counts.
+counts() { awk '/ exact / { print $NF } / central / { print $2, $3 } / views, / { print $1 }' "$1"; }
+"$PROGRAM" --log views.csv --duration 3m --retire 4,0@0s --retire 3@100s > retired
+[ "$(counts retired)" = "$(counts out)" ] || fail "retiring nodes changed a count"
+
 # The exact counts are those of the file, and every node is close and names nobody.
 all=$(awk 'BEGIN { for (c = 0; c < 64; c++) printf "%sc%d", c ? "+" : "", c }')
 "$PROGRAM" --log views.csv --duration 5m --every 5m --calm --window 1m --reach c1+c2 --reach "$all" --csv > out

@@ -47,3 +47,9 @@ check "$(summary 'that name nobody' 1) > 60"
 # The largest sketch.
 "$PROGRAM" --calm --precision 16 --budget 60000 --duration 30s --window 30s --rate 10000 > out
 check "$(summary 'that name nobody' 1) == 5 && $(summary 'that name nobody' 3) < 3"
+
+# Nearly all of the most nodes retire. Once the window has slid past that, the smallest budget is
+# enough for the rest, and nobody is named.
+"$PROGRAM" --calm --nodes 256 --retire "$(seq -s, 3 255)@20s" --budget 64 --rate 5 --window 1m \
+  --duration 5m --every 5m > out
+check "$(summary 'that name nobody' 1) == 3 && $(grep -c ' retired$' out) == 253"
