@@ -147,60 +147,65 @@ name the late nodes. A lower `--precision` makes busy campaigns cheaper, and the
 - **Only proofs use** history, which lists every view and bulletin, and proofs/wire.
 
 ## What's proved
-All of this holds for each campaign, and for each combination of them.
+All of this holds for each campaign, and for each combination of them. A count is worked out from a
+window's *ranks*, which say how rare the rarest pattern in each register is.
 
 **The sketch**
 - Merging the same entries into a sketch in any order, any number of times and in any batches gives
   an identical sketch.
-- Discarding an entry that another outdoes never changes a window's ranks, from which its count is
-  worked out. Nor does forgetting the entries from before the window. Whatever a running node does,
-  it forgets nothing inside its longest window, and it refuses just the windows that are longer.
-- Some campaigns together have exactly the ranks of one campaign that had all their views. So a viewer
-  of several is counted once, and the views of other campaigns change nothing.
+- Pruning never changes a window's ranks, whether it drops entries from before the window, or one
+  that's no rarer and no newer than another. A running node forgets nothing inside its longest
+  window, and refuses just the windows that are longer.
+- Some campaigns together have exactly the ranks of one campaign that had all their views. The views
+  of other campaigns change nothing.
 
 **An estimate**
 - Its count is worked out from the node's ranks over the campaigns and the window that were asked for.
-- It names each node whose news, as this node has it, doesn't cover the window up to the grace, or
-  up to that node's retirement if that's sooner, and no other. It names each once, with the exact start
-  and end of the first stretch that's missing. A node only names itself for a time before it started.
-- In every run of the cluster, whatever is lost, repeated, delayed, split, restarted or retired, those
-  ranks allow for each view of those campaigns in the window from before the grace, unless its node is
-  named for a gap that began by then. That includes a view at a node that was down, or that has since
-  retired. And no rank is higher than that of a real view of those campaigns since the window began,
-  so gossip never inflates one.
+- It names just the nodes whose news is missing for some of the window, not counting the grace or the
+  time since a node retired. It names each once, with the exact start and end of the first stretch
+  that's missing. A node only names itself for a time before it started.
+- No view from before the grace is left out silently, whatever is lost, repeated, delayed, split,
+  restarted or retired. Either the ranks take it into account, or its node is named for a stretch
+  that began no later than the view. That includes a view at a node that was down, or has since retired.
+- Gossip never inflates a rank. None is higher than a real view of those campaigns in the window gives.
 
 **Gossip**
 - No packet that a node sends is larger than the budget.
-- A node keeps nothing of a view but a campaign, a register, a rank and a time. Two viewers with the
-  same ones leave it in the same state, so no packet can tell them apart. That isn't anonymity: a rare
-  pattern may belong to just one viewer (see NOTES.md).
-- Parts and bulletins read back as they were written. So does an ask, though the end of its list may
-  be left out. No bytes can make decoding panic.
-- At any budget, a node asks for all the news of the longest window that it lacks, and for nothing
-  from before the first of that. It doesn't lack a node's news from after that node retired.
-- Two bulletins for one peer never share a stamp, even across a restart, so they're never spliced.
-  A node takes no bulletin from before it started.
-- The changes that are worked out for an ask have all the news it asks for that the node has, with
-  the entries that back that news, and nothing from before the first of it. That a node answers
-  with those changes is only tested.
+- A node keeps nothing of a view but a campaign, a register, a rank and a time, so no packet can tell
+  apart two views that share those. That isn't anonymity: a rare pattern may belong to just one viewer
+  (see NOTES.md).
+- Bulletins and their packets read back as they were written. So does an ask, though the end of its
+  list may be left out. No bytes can make decoding panic.
+- At any budget, each ask covers all the news that its node lacks in the longest window, and nothing
+  from before the earliest of that. The time since a node retired doesn't count as lacking.
+- The packets of two bulletins are never mixed up, even across a restart. A node takes no bulletin
+  from before it started.
+- The changes that are worked out for an ask have all the wanted news that the node has, with the
+  entries behind it, and nothing from before the earliest of that. That a node answers with those
+  changes is only tested.
 
 **A retirement**
-- No estimate names a node for the time since it retired.
-- From that millisecond on, the node is never up, has no views and sends nothing, and no node's round
-  asks it. A view that's meant for it goes to the next higher node that hasn't retired, wrapping round.
+- No estimate names a node for the time since it retired. It can still be named for the time before.
+- From that millisecond on, the node is never up, has no views and sends nothing, and no node asks it.
+  A view that's meant for it goes to the next higher node that hasn't retired, wrapping round.
 - Playing a view adds the same to the total, and to the exact and central counts, whoever has retired.
   That a whole log then gives the same counts is only tested.
 
 **The simulation**
 - Forgetting old viewers drops none from the longest window of the exact counts.
-- Once they're read, a log's lines are put in one order, however they were shuffled. That the output
-  then depends on nothing but that order is only tested.
+- Sorting a log's lines gives one order, however they were shuffled. That shuffling them never changes
+  the output is only tested.
 
 ### Where the proofs stop
 - They end at the ranks. Turning a viewer into a register and a rank, and ranks into a count, are
-  only tested.
+  only tested. So it's only tested that a viewer who comes back is counted once.
+- They don't say that a count is close, even if it names nobody. A burst of views in the grace can
+  leave it far too low. Viewer numbers that were chosen for their rare patterns can make it far too
+  high, or make the command panic (see REVIEWS.md).
 - They don't say that news ever arrives. Nodes that ignored each other, and so always named each
   other, would meet them.
+- They begin with the views that the nodes are shown. That each line of a log is played, at its time
+  and its node, is only tested.
 - The proofs about the whole cluster rest on the simulation's world: one clock, packets that aren't
   changed or forged, and a restart that takes at least a millisecond.
 - Apart from decoding, they cover the calls that return, and don't rule out a panic.
