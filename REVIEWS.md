@@ -57,7 +57,7 @@ numbers won't come by chance, so it matters where outsiders can choose their own
 
 3. **Retiring many nodes can slow the rest for a whole window,** as NOTES.md warns. With
    `--calm --nodes 20 --budget 64 --rate 20 --window 10m --duration 10m` and nodes 5 to 19 retiring at
-   1m, nodes 0 to 3 are about 14% low at 6m, and name live nodes as up to a minute late. They're about
+   1m, nodes 0 to 3 are about 14% low at 6m, and some live news is over a minute late. They're about
    2% low if nobody retires, and under 1% if the retirements are at 0s. At the default budget, retiring
    251 of 256 nodes leaves the other five naming each other until the window has passed.
 4. **A retired node is still named for its last moments,** until the window has slid past them. That's
