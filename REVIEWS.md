@@ -67,3 +67,65 @@ numbers won't come by chance, so it matters where outsiders can choose their own
    2m6s, node 4 is down, and it restarts with an empty memory". It doesn't. That's the second open question.
 6. **Packets can single out viewers,** as NOTES.md says, and its 1,476 of 500,000 is right. It's far more
    with other settings: 94,502 of them at `--precision 16`, and 739 of an audience of 1,000 by default.
+
+## 2027-01-07, a second look
+Two bugs. Both were seen with about a hundred nodes or more retiring at once, with a `--delay` that's
+hundreds of times the `--interval`. Neither showed at the default interval. The code hasn't changed
+since the review above, so its bug and its six questions still stand.
+
+### What was tried
+- Several hundred runs in which most of 16 to 256 nodes retire while packets are on their way, with
+  delays of up to a minute and intervals down to 1ms. Many then had a crash among the nodes that were left.
+- 300 random logs with a split, a crash and a retirement. `--every`, `--duration`, `--reach` and a
+  shorter `--window` changed no count that two runs shared. The tables agreed with the CSV, and the
+  summary with one that was worked out from the CSV.
+- Viewer numbers with a pattern, such as serial numbers, phone numbers, timestamps and multiples of 2^44,
+  for 10 to 300,000 viewers at every precision. No count was off by more than one viewer or three
+  standard errors, whichever is more.
+- A log and an output through pipes that stall for 75 seconds, ten million lines (10 seconds and
+  1.2 GB), a burst followed by an idle day, and windows from 500ms to a day.
+
+### Bug 1: after many retirements, one crash can stop a healthy node from getting any news
+**Input.**
+
+    tmp/main --nodes 100 --delay 5s --interval 5ms --retire $(seq -s, 5 99)@25s \
+      --crash 4@40s..2h --window 1m --duration 1h --every 30m
+
+**The right answer.** Nodes 0 to 3 are up and can reach each other, so each should have the others' news
+within seconds. With `@0s` in place of `@25s` they do, and at 1h each is 7% to 10% low. NOTES.md's
+rule 5 says that they come to hold the same sketches, and README.md that "once the longest window has
+slid past them, retired nodes don't slow the others' news". Here it has slid past them by 1m25s.
+
+**What it did.** At 30m and still at 1h, node 2 has no news of anybody in the window, and counts only its
+own views. It names the healthy nodes as if they were down. These are some of the rows:
+
+    At 1h               viewers   error  missing news
+      last 1m  exact     71,171
+               node 1    65,648   -7.8%  node 2 since 59m54.408s, node 3 since 59m53.968s, node 4 since 59m
+               node 2    18,938  -73.4%  node 0 since 59m, node 1 since 59m, node 3 since 59m, node 4 since 59m
+
+With `--nodes 256 --delay 1s --interval 1ms --retire $(seq -s, 5 255)@1s`, three of the four are cut off
+at 10m, and two still are at 1h. `--split 4@40s..2h` in place of the crash does it too. They recover if
+node 4 comes back, and none is cut off if nodes 5 to 255 crash for good instead of retiring. So this
+isn't the earlier review's item 3, which ends with the window.
+
+### Bug 2: retiring all but one of many nodes can make the command panic
+**Input.**
+
+    tmp/main --calm --nodes 256 --delay 1s --interval 1ms --retire $(seq -s, 1 255)@1s --duration 2s
+
+**The right answer.** A report with node 0's count and 255 rows of `retired`, and exit code 0. The options
+are all allowed, and one node stays in service.
+
+**What it did.** It exits with 101 and `stopped: Where at src/turns.stet:72 (not a valid Size)`, before
+any report. So does `--nodes 128 --delay 5s --interval 5ms --budget 200 --duration 10s`, with nodes 1 to
+127 retiring at 5s.
+
+### For the owner to decide
+1. **`--reach` with several campaigns makes each report slow,** which README.md's times don't mention. It
+   says that a combination costs nothing, though that's about the gossip. This log takes 18 seconds with
+   `--calm --window 24h --csv`, and 80 once `--reach shoes+hats` is added. The same views in one hour,
+   with `--window 1h --every 1s`, take 7 seconds and 67. Is that fast enough for plotting?
+
+       awk 'BEGIN { for (i = 0; i < 1000000; i++)
+         print int(i * 86.4) "," i % 5 "," (i % 2 ? "shoes" : "hats") "," i }' > views.csv
