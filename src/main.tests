@@ -551,3 +551,46 @@ test "a node may retire at the very end of the run" with scenarios {
     expect run_command("{short} --retire 0@10s").stdout.contains("node 0   retired\n")
   })
 }
+
+// As in 3,4,5. It doesn't include `until`.
+fn node_list(from: Int, until: Int) -> Text {
+  List.filled_by(until - from, at => "{from + at}").join(",")
+}
+
+fn rows_without_counts(start: Str, from: Int, until: Int) -> Text {
+  List.filled_by(until - from, at => "{start},{from + at},,").join("\n")
+}
+
+test "after many retirements, a crash or a split cuts off no other node" with scenarios {
+  set_time_limit(120s)
+  (nodes, fault, cut_off) = each((100, "--crash", ","), (128, "--split", "0,0 1 2"))
+  log = List.filled_by(12, at => "{60_000 + 100 * at},{at % 3},a,{at + 1}\n").join("")
+  arguments = "--nodes {nodes} --delay 500ms --interval 1ms --budget 64"
+    + " --retire {node_list(4, nodes)}@500ms {fault} 3@5s..1h"
+    + " --duration 100s --every 100s --window 1m --grace 6s --csv"
+  counts = """
+    100000,60000,a,exact,12,
+    100000,60000,a,central,12,
+    100000,60000,a,0,12,3
+    100000,60000,a,1,12,3
+    100000,60000,a,2,12,3
+    100000,60000,a,3,{cut_off}
+    {rows_without_counts("100000,60000,a", 4, nodes)}
+    """
+
+  with_tool(() => { expect replay(log, arguments) == csv_of(counts) })
+}
+
+test "all but one of many nodes may retire while their packets are on the way" with scenarios {
+  set_time_limit(120s)
+  arguments = "--calm --nodes 128 --delay 5s --interval 5ms --budget 200"
+    + " --retire {node_list(1, 128)}@5s --duration 20s --window 10s --csv"
+  counts = """
+    20000,10000,,exact,25217,
+    20000,10000,,central,26009,
+    20000,10000,,0,26009,
+    {rows_without_counts("20000,10000,", 1, 128)}
+    """
+
+  with_tool(() => { expect run_command(arguments) == csv_of(counts) })
+}

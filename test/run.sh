@@ -53,3 +53,14 @@ check "$(summary 'that name nobody' 1) == 5 && $(summary 'that name nobody' 3) <
 "$PROGRAM" --calm --nodes 256 --retire "$(seq -s, 3 255)@20s" --budget 64 --rate 5 --window 1m \
   --duration 5m --every 5m > out
 check "$(summary 'that name nobody' 1) == 3 && $(grep -c ' retired$' out) == 253"
+
+# Many nodes retire with their packets on the way, and then one of the rest crashes. The other four
+# still have each other's news, so their counts are close.
+"$PROGRAM" --nodes 100 --delay 5s --interval 5ms --retire "$(seq -s, 5 99)@25s" --crash 4@40s..2h \
+  --window 1m --duration 5m --every 5m > out
+check "$(summary 'that name a node' 1) == 4 && $(summary 'that name a node' 3) < 20"
+
+# All but one of the most nodes retire with their packets on the way.
+"$PROGRAM" --calm --nodes 256 --delay 1s --interval 1ms --retire "$(seq -s, 1 255)@1s" \
+  --duration 2s --window 2s > out
+check "$(grep -c '^  *node 0  *[0-9]' out) == 1 && $(grep -c ' retired$' out) == 255"
