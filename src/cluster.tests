@@ -479,3 +479,45 @@ test "after faults and retirements, the nodes that are left hold the same sketch
   // Nothing is lost once every fault and retirement is over.
   expect cluster.entries_since(400)[0] == central_entries_since(views, 400)
 }
+
+type Leavers = Int where 30 <= it <= 100
+type LongDelay = Int where 50 <= it <= 300
+
+// Nodes 0 to 3 stay, and the rest retire together or one after another. Node 3 is then lost for
+// good, perhaps halfway through a bulletin.
+test "however many retire on a slow network, nodes that can reach each other get each other's news" (
+  leavers: Leavers,
+  first: Early,
+  spacing: SmallId,
+  lost_after: Early,
+  is_split: Bool,
+  max_delay: LongDelay,
+  seed: Int,
+) {
+  set_time_limit(120s)
+  (horizon, last) = (20 * max_delay, first + spacing * leavers)
+  lost = Span { from: last + 4 * lost_after, until: 100_000 }
+  plan = Plan {
+    settings: Settings { nodes: 4 + leavers, precision: 5, horizon, grace, budget: 64 },
+    interval: 1,
+    conditions: Conditions {
+      loss: 10,
+      repeats: 5,
+      max_delay,
+      splits: if is_split { [Split { side: [3], during: lost }] } else { [] },
+    },
+    crashes: if is_split { [] } else { [Crash { node: 3, during: lost }] },
+  }
+
+  times =
+    List.filled_by(4 + leavers, id => if id < 4 { none } else { Time(first + spacing * (id - 4)) })
+  var cluster = Cluster.new(plan.retiring(times), random.stream(seed, 0))
+  var rng = random.stream(seed, 1), views = List<Sighting>()
+  while cluster.now < last + 2 * horizon { busy_tick(edit cluster, edit rng, edit views) }
+
+  // They have all of each other's news for the older half of the window, at least.
+  for id in 0..3 {
+    answer = cluster.estimate(id, [0], horizon) else panic("it's live")
+    expect answer.gaps.all(gap => gap.node == 3 or gap.from >= cluster.now - horizon / 2)
+  }
+}

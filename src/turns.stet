@@ -22,7 +22,27 @@ pub type Turns {
   // Whether a part has arrived since the last whole bulletin, in this turn.
   is_midway: Bool = false,
   rng: random.Rng,
+  silence: ProofOnly<Silence> = proof_only(Silence { current: 0, longest: 0 }),
 }
+  // No peer can hold up the others for more than twice as many asks as have ever really gone
+  // unanswered in a row.
+  claim @patience <= max(first_asks, 2 * @silence.longest)
+  claim every left in @asks_left { left <= max(first_asks, 2 * @silence.longest) }
+  claim 0 <= @silence.current <= @silence.longest
+
+  // That's because patience only doubles once all the asks that a part earned have been sent.
+  claim if @is_midway {
+    any left in @asks_left { left + @silence.current >= @patience }
+  }
+
+// How many asks have been sent since a part last arrived, and the most that there have ever been.
+spec data Silence { current: Int, longest: Int }
+
+spec fn Silence.after_ask(self) -> Silence {
+  Silence { current: @current + 1, longest: max(@longest, @current + 1) }
+}
+
+spec fn Silence.after_part(self) -> Silence { Silence { ..self, current: 0 } }
 
 pub fn Turns.new(own_id: NodeId, nodes: NodeCount, take rng: random.Rng) -> Turns {
   Turns { own_id, asks_left: List.filled(nodes, 0), rng }
@@ -47,6 +67,7 @@ pub fn Turns.next(edit self, retirements: Retirements, now: Time) -> NodeId? {
   peer = @asks_left.find_max_by(left => left) else panic("there's a node")
   if @asks_left[peer] == 0 { return none }
   @asks_left[peer] -= 1
+  @silence = proof_only(@silence.after_ask())
   peer
 }
 
@@ -54,16 +75,19 @@ pub fn Turns.next(edit self, retirements: Retirements, now: Time) -> NodeId? {
 pub fn Turns.got_part(edit self, peer: NodeId) {
   @asks_left[peer] = @patience
   @is_midway = true
+  @silence = proof_only(@silence.after_part())
 }
 
 pub fn Turns.got_bulletin(edit self, peer: NodeId) {
   @asks_left[peer] = 0
   @is_midway = false
   @patience = max(@patience - 1, first_asks)
+  @silence = proof_only(@silence.after_part())
 }
 
 // An unfinished transfer is kept, and resumes on that peer's next turn.
 fn Turns.begin_turn(edit self, retirements: Retirements, now: Time) {
+  proved require every left in @asks_left { left == 0 }
   claim @asks_left.size == old @asks_left.size
   claim every peer in 0..min(@asks_left.size, 256) {
     if retirements.has_retired(peer, now) { @asks_left[peer] == (old @asks_left)[peer] }
