@@ -32,6 +32,9 @@ Each rule holds for every campaign, and for every combination of them.
     nobody asks it.
 11. No estimate names a node for the time since it retired.
 12. Retiring nodes never changes a log's total, or its exact and central counts.
+13. Once the longest window has slid past the retirements, they never keep nodes that can reach each
+    other from getting each other's news.
+14. No valid log, retirement plan or delay makes the command panic.
 
 ## Other rules
 **Windows and estimates**

@@ -183,6 +183,9 @@ window's *ranks*, which say how rare the rarest pattern in each register is.
 - The changes that are worked out for an ask have all the wanted news that the node has, with the
   entries behind it, and nothing from before the earliest of that. That a node answers with those
   changes is only tested.
+- No silent peer holds a node up for long, whoever has retired. Each time that a peer gets a turn or
+  sends a packet of changes, it earns no more than three asks, or twice the most that the node has ever
+  sent in a row without getting any further with a bulletin.
 
 **A retirement**
 - No estimate names a node for the time since it retired. It can still be named for the time before.
@@ -215,8 +218,9 @@ window's *ranks*, which say how rare the rarest pattern in each register is.
   also while they prune. It's the central sketch if there was no crash, or once the longest window
   has slid past the faults.
 - After generated retirements among those faults, the nodes that are left hold identical sketches.
-  Once the longest window has slid past them, retired nodes don't slow the others' news, even at the
-  smallest budget.
+  Once the longest window has slid past them, retired nodes take up no room in the others' packets.
+- When up to 100 nodes retire with their packets still on the way, and another then crashes or is cut
+  off, the rest go on getting each other's news, even at the smallest budget.
 - Up to 48 nodes agree in the time that twenty transfers of a sketch take, with up to 70% loss and
   with round trips far longer than the interval.
 - A node that's up to date isn't sent its sketch again, even at the smallest budget and with a few

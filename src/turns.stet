@@ -60,7 +60,12 @@ pub fn Turns.next(edit self, retirements: Retirements, now: Time) -> NodeId? {
       }
     }
 
-    if retirements.has_retired(peer, now) { @asks_left[peer] = 0 }
+    if retirements.has_retired(peer, now) and @asks_left[peer] > 0 {
+      @asks_left[peer] = 0
+
+      // Its asks were never used up, so they haven't turned out to be too few.
+      @is_midway = false
+    }
   }
 
   if @asks_left.all(left => left == 0) { @begin_turn(retirements, now) }
