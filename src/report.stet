@@ -106,6 +106,8 @@ fn relative_error(viewers: F64, exact: Int) -> F64? {
 }
 
 fn whole(viewers: F64) -> Int {
+  claim never panics
+
   viewers.round().to_int() else panic("no run has 2^63 viewers")
 }
 

@@ -1,3 +1,5 @@
+import ./sketch
+
 test duration {
   0         => "0s"
   40        => "40ms"
@@ -53,4 +55,41 @@ test "the summary keeps apart the estimates that name a node, and skips empty wi
     "  that name nobody         2        2.0%         3.0%",
     "  that name a node         1       25.0%        25.0%",
   ]
+}
+
+type AnyRank = Int where 0 <= it <= 63
+
+// Viewers who choose their own numbers can give the registers any ranks, so most here share one.
+test "any ranks are reported as the nearest count that isn't above the largest" (
+  usual: AnyRank,
+  others: List<AnyRank>,
+  precision: sketch.Precision,
+  exact: u32,
+) {
+  ranks = List.filled_by(1 << precision, at => Int(others.get(at) else usual))
+  viewers = estimator.count_distinct(ranks)
+  count = if viewers < F64(2.0).powi(63) {
+    viewers.round().to_int() else panic("it fits")
+  } else {
+    9_223_372_036_854_775_807
+  }
+
+  window = Comparison {
+    length: 1,
+    exact,
+    central: viewers,
+    by_node: [Estimate { viewers, gaps: [] }],
+  }
+
+  report = Report { at: 1, windows: [window] }
+  expect csv_lines(report) == "1,1,,exact,{exact},\n1,1,,central,{count},\n1,1,,0,{count},\n"
+
+  error = if exact == 0 { "-" } else { signed_percent(F64(count - exact) / F64(exact)) }
+  for row in comparisons(report).lines()[2..] {
+    expect row.words().list().last_items(2).join(" ") == "{count.with_commas()} {error}"
+  }
+
+  var summary = Summary.new()
+  summary.add(window)
+  expect summary.table().count("%") == if exact == 0 { 0 } else { 4 }
 }
