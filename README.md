@@ -86,6 +86,11 @@ of them. The viewer is below 2^64, and is the same person in every campaign. Num
 Lines may come in any order and end in CRLF, the header is optional, and empty lines are skipped. A
 log with a bad line is refused, with that line's number.
 
+**Counts can be trusted only if viewers can't choose their own numbers.** A sketch can't tell a few
+numbers that were chosen for their rare patterns from a huge audience. An estimate above
+9,223,372,036,854,775,807 is given as that number, in the tables and the CSV, and its error is worked
+out from that.
+
 The run ends on the first whole second after the latest view. If `--duration` ends it sooner, the
 views from then on are left out. It still has a split and a crash, unless you choose your own or give
 `--calm`.
@@ -204,14 +209,15 @@ window's *ranks*, which say how rare the rarest pattern in each register is.
   only tested. So it's only tested that a viewer who comes back is counted once.
 - They don't say that a count is close, even if it names nobody. A burst of views in the grace can
   leave it far too low. Viewer numbers that were chosen for their rare patterns can make it far too
-  high, or make the command panic (see REVIEWS.md).
+  high.
 - They don't say that news ever arrives. Nodes that ignored each other, and so always named each
   other, would meet them.
 - They begin with the views that the nodes are shown. That each line of a log is played, at its time
   and its node, is only tested.
 - The proofs about the whole cluster rest on the simulation's world: one clock, packets that aren't
   changed or forged, and a restart that takes at least a millisecond.
-- Apart from decoding, they cover the calls that return, and don't rule out a panic.
+- Apart from decoding, and rounding an estimate for a report, they cover the calls that return, and
+  don't rule out a panic.
 
 ## What's only tested
 - After generated losses, repeats, delays, splits and crashes, the nodes hold identical sketches,
@@ -230,6 +236,7 @@ window's *ranks*, which say how rare the rarest pattern in each register is.
   case where they don't.
 - The exact and central counts agree with a list of every view, for each window and each combination
   at each millisecond. No node has a view that came to one that was down.
+- Whatever a sketch's ranks, its count is reported, up to the limit.
 - More campaigns take no more packets, and the budgets in the worked example are enough.
 - That the simulated faults happen as planned, the options (including the plan that `--retire` gives),
   reading a log, finding the campaigns that `--reach` names, and the printed reports.

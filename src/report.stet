@@ -105,10 +105,11 @@ fn relative_error(viewers: F64, exact: Int) -> F64? {
   if exact == 0 { none } else { F64(whole(viewers) - exact) / F64(exact) }
 }
 
+// Viewers with chosen numbers can look like more than an Int holds, and are given as the largest.
 fn whole(viewers: F64) -> Int {
   claim never panics
 
-  viewers.round().to_int() else panic("no run has 2^63 viewers")
+  viewers.round().to_int_clamped()
 }
 
 data Errors { count: Int = 0, total: F64 = 0.0, worst: F64 = 0.0 }
