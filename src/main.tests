@@ -529,7 +529,7 @@ test "a retirement leaves the usual faults alone, and ends a crashed node's gap"
       run_command("{arguments} {quick}").stdout.lines().map(line => line.words().list().join(" "))
     expect lines[3..7] == [
       "From 5s to 8s, node 0 is split from the rest.",
-      "From 11s to 14s, node 1 is down, and it restarts with an empty memory.",
+      "From 11s, node 1 is down until it retires.",
       "At 13s, node 1 retires.",
       "",
     ]
@@ -655,5 +655,112 @@ test "the tables give the largest count too, and work out the error from it" wit
       "by a central sketch 1 57646075230342348800.0% 57646075230342348800.0%",
       "that name nobody 1 57646075230342348800.0% 57646075230342348800.0%",
     ]
+  })
+}
+
+test "a node that retires while it's down isn't said to restart" with scenarios {
+  arguments = "--nodes 2 --interval 1h --crash 1@1s..5s --retire 1@2001ms"
+    + " --duration 3s --every 2s --window 10s"
+  output = """
+    2 nodes, with sketches of 1,024 registers and a standard error of 3.3%.
+    They gossip every 1h, in packets of up to 1,200 bytes.
+    The network loses 10% of packets, repeats 5%, and takes up to 40ms.
+    From 1s, node 1 is down until it retires.
+    At 2.001s, node 1 retires.
+
+    At 2s                   viewers  error  missing news
+      a, last 10s  exact          1
+                   central        1   0.0%
+                   node 0         1   0.0%  node 1 since 0s
+                   node 1      down
+
+    At 3s                   viewers  error  missing news
+      a, last 10s  exact          1
+                   central        1   0.0%
+                   node 0         1   0.0%  node 1 from 0s to 2.001s
+                   node 1   retired
+
+    Estimates              count  mean error  worst error
+      by a central sketch      2        0.0%         0.0%
+      that name nobody         0
+      that name a node         2        0.0%         0.0%
+
+    1 view, 0 packets: 0 lost, 0 repeated, 0 stopped by a split.
+    The packets had 0 bytes in all, and the largest had 0.
+    """
+
+  with_tool(() => {
+    expect replay("500,0,a,1\n", arguments) == CommandResult { exit_code: 0, stdout: "{output}\n" }
+  })
+}
+
+test "each node of a crash is judged alone, to the millisecond" with scenarios {
+  arguments = "--nodes 4 --interval 1h --crash 1,2,3@1s..2s"
+    + " --retire 1@1s --retire 2@2s --retire 3@2001ms --duration 5s --window 2s"
+  output = """
+    4 nodes, with sketches of 1,024 registers and a standard error of 3.3%.
+    They gossip every 1h, in packets of up to 1,200 bytes.
+    The network loses 10% of packets, repeats 5%, and takes up to 40ms.
+    From 1s, node 2 is down until it retires.
+    From 1s to 2s, node 3 is down, and it restarts with an empty memory.
+    At 1s, node 1 retires.
+    At 2s, node 2 retires.
+    At 2.001s, node 3 retires.
+
+    At 5s                  viewers  error  missing news
+      a, last 2s  exact          1
+                  central        1   0.0%
+                  node 0         1   0.0%
+                  node 1   retired
+                  node 2   retired
+                  node 3   retired
+
+    Estimates              count  mean error  worst error
+      by a central sketch      1        0.0%         0.0%
+      that name nobody         1        0.0%         0.0%
+      that name a node         0
+
+    1 view, 0 packets: 0 lost, 0 repeated, 0 stopped by a split.
+    The packets had 0 bytes in all, and the largest had 0.
+    """
+
+  with_tool(() => {
+    expect replay("4000,0,a,1\n", arguments) == CommandResult { exit_code: 0, stdout: "{output}\n" }
+  })
+}
+
+test "the usual crash isn't mentioned if its node has retired by then" with scenarios {
+  arguments = "--interval 1h --retire 1,2,3,4@1m --duration 3m --every 3m --window 1m"
+  output = """
+    5 nodes, with sketches of 1,024 registers and a standard error of 3.3%.
+    They gossip every 1h, in packets of up to 1,200 bytes.
+    The network loses 10% of packets, repeats 5%, and takes up to 40ms.
+    From 45s to 1m12s, nodes 0, 1 are split from the rest.
+    At 1m, node 1 retires.
+    At 1m, node 2 retires.
+    At 1m, node 3 retires.
+    At 1m, node 4 retires.
+
+    At 3m                  viewers  error  missing news
+      a, last 1m  exact          1
+                  central        1   0.0%
+                  node 0         1   0.0%
+                  node 1   retired
+                  node 2   retired
+                  node 3   retired
+                  node 4   retired
+
+    Estimates              count  mean error  worst error
+      by a central sketch      1        0.0%         0.0%
+      that name nobody         1        0.0%         0.0%
+      that name a node         0
+
+    1 view, 0 packets: 0 lost, 0 repeated, 0 stopped by a split.
+    The packets had 0 bytes in all, and the largest had 0.
+    """
+
+  with_tool(() => {
+    expect replay("150000,4,a,1\n", arguments)
+      == CommandResult { exit_code: 0, stdout: "{output}\n" }
   })
 }
