@@ -1,3 +1,9 @@
+import random
+import ./cluster { Cluster, Crash, Plan }
+import ./node { Settings }
+import ./register { Time }
+import ./retirements { Retirements }
+import ./simulation { MadeUp }
 import ./sketch
 
 test duration {
@@ -92,4 +98,59 @@ test "any ranks are reported as the nearest count that isn't above the largest" 
   var summary = Summary.new()
   summary.add(window)
   expect summary.table().count("%") == if exact == 0 { 0 } else { 4 }
+}
+
+type Few = Int where 0 <= it < 3
+type Early = Int where 0 <= it < 8
+
+// Whether the node is up at this time, in a run of the plan with just these crashes.
+fn is_up(plan: Plan, crashes: List<Crash>, node: NodeId, time: Time) -> Bool {
+  var running = Cluster.new(Plan { ..plan, crashes }, random.new(1))
+  while running.now < time { running.tick() }
+  running.live_nodes().has(node)
+}
+
+test "the introduction says of each crash what a run with just that crash does" (
+  outages: List<(Few, Early, Early)>,
+  retires: (Early?, Early?),
+) {
+  plan = Plan {
+    settings: Settings {
+      nodes: 3,
+      precision: 4,
+      horizon: 10,
+      grace: 0,
+      budget: 64,
+      retirements: Retirements {
+        by_node: [retires.0.map(at => Time(at)), retires.1.map(at => Time(at))],
+      },
+    },
+    interval: 10,
+    crashes: outages.map(((node, from, more)) => Crash {
+      node,
+      during: Span { from, until: from + 1 + more },
+    }),
+  }
+
+  told = plan.crashes.filter_map(crash => {
+    (node, from, until) = (crash.node, crash.during.from, crash.during.until)
+    if not is_up(plan, [], node, from) { return none }
+    if is_up(plan, [crash], node, until) {
+      "From {duration(from)} to {duration(until)}, node {node} is down, and it restarts with an empty memory."
+    } else {
+      "From {duration(from)}, node {node} is down until it retires."
+    }
+  })
+
+  scenario = Scenario {
+    plan,
+    seed: 1,
+    duration: 20,
+    report_every: 20,
+    windows: [10],
+    traffic: :made_up(MadeUp { views_per_second: 0, audience: 1 }),
+  }
+
+  printed = introduction(scenario)
+  expect printed.lines().filter(line => line.contains("down")).join("\n") == told.join("\n")
 }
