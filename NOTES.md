@@ -1,14 +1,7 @@
 # Notes
 
 ## Open questions
-The ticket for retiring a node leaves these open. Each has the answer that the program gives today.
-
-- **Is a retired node named for the time before it retired?** Yes, as rules 3 and 6 need. The views
-  that it hadn't passed on are gone, so most retirements leave a short hole, as in `node 3 from 59.8s
-  to 1m`. It's named for that until the window has slid past its retirement, and then never again.
-- **What does the introduction say of a crash that a retirement overtakes?** The same as ever, since
-  the ticket leaves the crashes as they are. So it says that the node restarts, and a later line says
-  that it retires, which is what happens.
+None.
 
 ## What must always hold
 Each rule holds for every campaign, and for every combination of them.
@@ -58,7 +51,12 @@ Each rule holds for every campaign, and for every combination of them.
 **Retirements**
 - Packets that a node sent before it retired still arrive. An ask among them is still answered.
 - The others still ask each other for its news from before it retired, but for none from after.
+- A retired node is named for the time before it retired, as rules 3 and 6 need. The views that it
+  hadn't passed on are gone, so most retirements leave a short hole, as in `node 3 from 59.8s to 1m`.
 - A node that retires while it's down is shown as `down` until then, and as `retired` from then on.
+- The introduction judges each node's crash alone, whether it's given or the default. It leaves the
+  crash out if the node retires at or before its start. Otherwise, if the node retires at or before its
+  end, it says `From 1m39s, node 4 is down until it retires.`
 - A logged view that's passed to a node that's down is that node's view, so it's the one that's named.
 - A node may retire at the very end of the run. A later time is refused, even if the node is also
   given an earlier one. Retiring every node is refused, whatever the times.

@@ -1,10 +1,12 @@
 // The text that the command prints.
 import time
 import unicode
+import ./cluster { Crash }
 import ./coverage { Span }
 import ./estimate { Estimate, Gap, Millis }
 import ./estimator
 import ./knowledge { NodeId }
+import ./retirements { Retirements }
 import ./simulation { Comparison, Report, Scenario, Simulation }
 
 pub fn introduction(scenario: Scenario) -> Text {
@@ -28,17 +30,23 @@ pub fn introduction(scenario: Scenario) -> Text {
     lines.push("{from_to(split.during)}, {side} split from the rest.")
   }
 
-  for crash in plan.crashes {
-    lines.push(
-      "{from_to(crash.during)}, node {crash.node} is down, and it restarts with an empty memory."
-    )
-  }
-
+  lines.append(plan.crashes.filter_map(crash => crash_line(crash, settings.retirements)))
   for node, retires in settings.retirements.by_node {
     if retires is some(at) { lines.push("At {duration(at)}, node {node} retires.") }
   }
 
   lines.join("\n") + "\n"
+}
+
+// There's none if the node has retired by the time that it would go down.
+fn crash_line(crash: Crash, retirements: Retirements) -> Text? {
+  (node, during) = (crash.node, crash.during)
+  if retirements.has_retired(node, during.from) { return none }
+  if retirements.has_retired(node, during.until) {
+    "From {duration(during.from)}, node {node} is down until it retires."
+  } else {
+    "{from_to(during)}, node {node} is down, and it restarts with an empty memory."
+  }
 }
 
 pub fn comparisons(report: Report) -> Text {

@@ -1,8 +1,7 @@
 import random
-import ./cluster { Cluster, Crash, Plan }
+import ./cluster { Cluster, Plan }
 import ./node { Settings }
 import ./register { Time }
-import ./retirements { Retirements }
 import ./simulation { MadeUp }
 import ./sketch
 
