@@ -764,3 +764,69 @@ test "the usual crash isn't mentioned if its node has retired by then" with scen
       == CommandResult { exit_code: 0, stdout: "{output}\n" }
   })
 }
+
+test "a viewer stays in a combination while any of its campaigns has them in the window"
+    with scenarios {
+  log = "0,0,shoes,1\n999,0,hats,2\n1000,0,shoes,3\n1500,0,hats,1\n2000,0,bags,2\n"
+    + "2500,0,shoes,4\n2500,0,hats,4\n3500,0,bags,1\n4000,0,shoes,3\n"
+  arguments = "--nodes 1 --calm --reach shoes+hats --reach hats+bags --reach shoes"
+    + " --duration 6s --every 2s --window 1s --window 3s --csv"
+  counts = """
+    2000,1000,shoes+hats,exact,2,
+    2000,1000,shoes+hats,central,2,
+    2000,1000,shoes+hats,0,2,
+    2000,3000,shoes+hats,exact,3,
+    2000,3000,shoes+hats,central,3,
+    2000,3000,shoes+hats,0,3,
+    2000,1000,hats+bags,exact,1,
+    2000,1000,hats+bags,central,1,
+    2000,1000,hats+bags,0,1,
+    2000,3000,hats+bags,exact,2,
+    2000,3000,hats+bags,central,2,
+    2000,3000,hats+bags,0,2,
+    2000,1000,shoes,exact,1,
+    2000,1000,shoes,central,1,
+    2000,1000,shoes,0,1,
+    2000,3000,shoes,exact,2,
+    2000,3000,shoes,central,2,
+    2000,3000,shoes,0,2,
+    4000,1000,shoes+hats,exact,0,
+    4000,1000,shoes+hats,central,0,
+    4000,1000,shoes+hats,0,0,
+    4000,3000,shoes+hats,exact,3,
+    4000,3000,shoes+hats,central,3,
+    4000,3000,shoes+hats,0,3,
+    4000,1000,hats+bags,exact,1,
+    4000,1000,hats+bags,central,1,
+    4000,1000,hats+bags,0,1,
+    4000,3000,hats+bags,exact,3,
+    4000,3000,hats+bags,central,3,
+    4000,3000,hats+bags,0,3,
+    4000,1000,shoes,exact,0,
+    4000,1000,shoes,central,0,
+    4000,1000,shoes,0,0,
+    4000,3000,shoes,exact,2,
+    4000,3000,shoes,central,2,
+    4000,3000,shoes,0,2,
+    6000,1000,shoes+hats,exact,0,
+    6000,1000,shoes+hats,central,0,
+    6000,1000,shoes+hats,0,0,
+    6000,3000,shoes+hats,exact,1,
+    6000,3000,shoes+hats,central,1,
+    6000,3000,shoes+hats,0,1,
+    6000,1000,hats+bags,exact,0,
+    6000,1000,hats+bags,central,0,
+    6000,1000,hats+bags,0,0,
+    6000,3000,hats+bags,exact,1,
+    6000,3000,hats+bags,central,1,
+    6000,3000,hats+bags,0,1,
+    6000,1000,shoes,exact,0,
+    6000,1000,shoes,central,0,
+    6000,1000,shoes,0,0,
+    6000,3000,shoes,exact,1,
+    6000,3000,shoes,central,1,
+    6000,3000,shoes,0,1,
+    """
+
+  with_tool(() => { expect replay(log, arguments) == csv_of(counts) })
+}

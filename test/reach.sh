@@ -1,0 +1,25 @@
+#!/bin/sh
+# Checks that a combined reach takes at most twice the time of a run without one.
+set -e
+
+fail() { echo "failed: $1"; exit 1; }
+
+# Replays views.csv into out with a report each second, and prints the processor time that it took.
+seconds() {
+  ("$PROGRAM" --log views.csv --calm --every 1s --csv "$@" > out && times) \
+    | awk -F '[ms ]' 'NR == 2 { print 60 * ($1 + $4) + $2 + $5; ran = 1 } END { exit !ran }'
+}
+
+# Takes a window, and then the --reach options.
+compare() {
+  without=$(seconds --window "$1")
+  with=$(seconds --window "$@")
+  awk "BEGIN { exit !($with <= 2 * $without) }" || fail "$* took ${with}s, against ${without}s"
+}
+
+# README.md's example. No viewer comes twice, so the exact count is the number of views so far.
+awk 'BEGIN { for (i = 0; i < 1000000; i++)
+  print int(i * 3.6) "," i % 5 "," (i % 2 ? "shoes" : "hats") "," i }' > views.csv
+compare 1h --reach shoes+hats
+right=$(awk -F, '$4 == "exact" && $5 == int(($1 * 10 + 35) / 36)' out | wc -l)
+[ "$right" -eq 3600 ] || fail "only $right exact counts are right"
