@@ -28,6 +28,7 @@ Each rule holds for every campaign, and for every combination of them.
 13. Once the longest window has slid past the retirements, they never keep nodes that can reach each
     other from getting each other's news.
 14. No valid log, retirement plan or delay makes the command panic.
+15. A combined exact count has each viewer in the window once, and nobody else.
 
 ## Other rules
 **Windows and estimates**

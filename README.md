@@ -111,6 +111,13 @@ A million lines of 64 campaigns take about 2 seconds if they span three minutes,
 hour and 30 if they span a whole day, since every round of gossip is simulated. More nodes take
 longer: those three minutes take about 90 seconds with 256.
 
+A combination is about as quick to plot as its campaigns are. This takes about 3 seconds and 170 MB,
+against 5 seconds and 130 MB without `--reach`:
+
+    awk 'BEGIN { for (i = 0; i < 1000000; i++)
+      print int(i * 3.6) "," i % 5 "," (i % 2 ? "shoes" : "hats") "," i }' > views.csv
+    tmp/main --log views.csv --calm --window 1h --every 1s --csv --reach shoes+hats
+
 ### What more campaigns cost
 Campaigns share the gossip, so more of them take no more packets, but they need larger ones. Each has
 its own sketch, and a node fetches the changes to all of them at one packet in each round, at most. So
@@ -148,7 +155,8 @@ name the late nodes. A lower `--precision` makes busy campaigns cheaper, and the
   lacks, oldest first. The peer makes a *bulletin* of all that it knows from the first of those that
   it can fill. The node fetches that a packet at a time, and merges it once it's whole. It stays
   with the peers that are answering, and waits longer if the network turns out to be slow or lossy.
-- **The simulation** (network, cluster, simulation) and **the command** (options, view_log, report, main).
+- **The simulation** (network, cluster, simulation, tallies) and **the command** (options, view_log,
+  report, main).
 - **Only proofs use** history, which lists every view and bulletin, and proofs/wire.
 
 ## What's proved

@@ -7,6 +7,7 @@ import ./estimator
 import ./knowledge { NodeId }
 import ./register { Time }
 import ./sketch { Campaign, Sketch }
+import ./tallies { Tallies }
 import ./view_log { LoggedView, ViewLog }
 
 // Views of one campaign, whose viewers are drawn from an audience of this size.
@@ -48,6 +49,7 @@ pub type Simulation {
   views_owed: F64 = 0.0,
   pub readonly views: Int = 0,
   last_seen: List<Map<u64, Time>>,  // for each campaign
+  combined: Tallies?,               // It's none unless a reach has several campaigns.
   central: Sketch,
 }
 
@@ -60,8 +62,14 @@ pub fn Simulation.new(scenario: Scenario) -> Simulation {
     cluster: Cluster.new(scenario.plan, random.stream(scenario.seed, 0)),
     rng: random.stream(scenario.seed, 1),
     last_seen: List.filled(settings.campaigns, Map()),
+    combined: tallies_for(scenario),
     central: Sketch.new(settings.precision, settings.campaigns),
   }
+}
+
+fn tallies_for(scenario: Scenario) -> Tallies? {
+  :logged(log) = scenario.traffic else return none
+  if scenario.reaches.all(reach => reach.campaigns.size == 1) { none } else { Tallies.new(log) }
 }
 
 // Runs until the next report is due. The last one is at the end of the run.
@@ -162,18 +170,16 @@ fn Simulation.forget_old_viewers(edit self) {
   for edit viewers in @last_seen { viewers.retain((_, seen) => seen >= now - horizon) }
 }
 
-fn Simulation.exact_count(self, campaigns: [Campaign], start: Time) -> Int {
-  // One campaign has each viewer once already.
-  if campaigns is [only] { return @last_seen[only].count((_, seen) => seen >= start) }
+fn Simulation.exact_count(edit self, campaigns: [Campaign], length: Millis) -> Int {
+  now = @cluster.now
 
-  var reached = Set<u64>()
-  for campaign in campaigns {
-    for viewer, seen in @last_seen[campaign] {
-      if seen >= start { reached.add(viewer) }
-    }
+  // One campaign has each viewer once already.
+  if campaigns is [only] {
+    return @last_seen[only].count((_, seen) => seen >= now - length)
   }
 
-  reached.size
+  edit combined = @combined else panic("only a log has several campaigns")
+  combined.count(campaigns, length, now)
 }
 
 fn Simulation.compare(edit self, reach: Reach, length: Millis) -> Comparison {
@@ -191,7 +197,7 @@ fn Simulation.compare(edit self, reach: Reach, length: Millis) -> Comparison {
   Comparison {
     label: reach.label,
     length,
-    exact: @exact_count(reach.campaigns, start),
+    exact: @exact_count(reach.campaigns, length),
     central: estimator.count_distinct(central),
     by_node,
   }
