@@ -204,11 +204,13 @@ window's *ranks*, which say how rare the rarest pattern in each register is.
 - No estimate names a node for the time since it retired. It can still be named for the time before.
 - From that millisecond on, the node is never up, has no views and sends nothing, and no node asks it.
   A view that's meant for it goes to the next higher node that hasn't retired, wrapping round.
-- Playing a view adds the same to the total, and to the exact and central counts, whoever has retired.
-  That a whole log then gives the same counts is only tested.
+- Playing a view adds the same to the total, to its campaign's exact count and to the central counts,
+  whoever has retired. That a whole log then gives the same counts is only tested.
 
 **The simulation**
-- Forgetting old viewers drops none from the longest window of the exact counts.
+- Forgetting old viewers drops none from the longest window of a campaign's exact count.
+- A combination's exact count has each viewer that the log has for those campaigns in the window once,
+  and nobody else. That a report asks for the right campaigns and window is only tested.
 - Sorting a log's lines gives one order, however they were shuffled. That shuffling them never changes
   the output is only tested.
 
@@ -245,6 +247,7 @@ window's *ranks*, which say how rare the rarest pattern in each register is.
 - The exact and central counts agree with a list of every view, for each window and each combination
   at each millisecond. No node has a view that came to one that was down.
 - Whatever a sketch's ranks, its count is reported, up to the limit.
+- Plotting a few combinations takes at most twice the time of a run without `--reach`.
 - More campaigns take no more packets, and the budgets in the worked example are enough.
 - That the simulated faults happen as planned, the options (including the plan that `--retire` gives),
   reading a log, finding the campaigns that `--reach` names, and the printed reports.

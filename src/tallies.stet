@@ -11,11 +11,87 @@ import ./view_log { LoggedView, ViewLog }
 // Where the log has the same viewer's views before and after this one, in any campaign.
 data Link { previous: Size?, next: Size? = none }
 
+// Whether each link leads to the nearest of these views that has the same viewer.
+spec fn are_linked(views: [LoggedView], links: [Link]) -> Bool {
+  links.size <= views.size
+    and (every at, link in links {
+      (link.previous is not some(earlier)
+          or (earlier < at and views[earlier].viewer == views[at].viewer))
+        and (link.next is not some(later)
+          or (at < later < links.size and views[later].viewer == views[at].viewer))
+    })
+    and every j in 0..links.size {
+      every i in 0..j {
+        if views[i].viewer == views[j].viewer {
+          links[j].previous is some(earlier)
+            and i <= earlier
+            and links[i].next is some(later)
+            and later <= j
+        }
+      }
+    }
+}
+
+// Whether the viewer saw one of these campaigns in the views `from..until`.
+spec fn saw(
+  viewer: u64,
+  campaigns: [Campaign],
+  views: [LoggedView],
+  from: Int,
+  until: Int,
+) -> Bool {
+  any at in 0..views.size {
+    from <= at < until and views[at].viewer == viewer and campaigns.has(views[at].campaign)
+  }
+}
+
+spec fn reached(campaigns: [Campaign], views: [LoggedView], from: Int, until: Int) -> SpecSet<u64> {
+  opaque
+
+  claim every viewer: u64 {
+    result.has(viewer) == saw(viewer, campaigns, views, from, until)
+  }
+
+  SpecSet.of(
+    range_list(0, views.size)
+      .filter(at => from <= at < until and campaigns.has(views[at].campaign))
+      .map(at => views[at].viewer)
+  )
+}
+
+proof fn same_size(a: SpecSet<u64>, b: SpecSet<u64>) {
+  require every viewer: u64 { a.has(viewer) == b.has(viewer) }
+  claim a.size() == b.size()
+
+  pigeonhole(a.keys(), viewer => viewer, b.keys())
+  pigeonhole(b.keys(), viewer => viewer, a.keys())
+}
+
+// Taking in the view at either end adds its viewer, unless the others have them.
+proof fn one_more(campaigns: [Campaign], views: [LoggedView], from: Int, until: Int, at: Int) {
+  require 0 <= at < views.size and from <= until and (at == until or at == from - 1)
+
+  spec is_new =
+    campaigns.has(views[at].campaign) and not saw(views[at].viewer, campaigns, views, from, until)
+  spec before = reached(campaigns, views, from, until)
+  spec after = reached(campaigns, views, min(from, at), max(until, at + 1))
+  claim after.size() == before.size() + if is_new { 1 } else { 0 }
+
+  same_size(after, if is_new { before.with_key(views[at].viewer) } else { before })
+}
+
 type Trails { log: ViewLog, links: List<Link> }
+  claim @links.size == @log.views.size and are_linked(@log.views, @links)
 
 fn Trails.new(log: ViewLog) -> Trails {
+  claim result.log == log
+
   var links = List<Link>(), latest = Map<u64, Size>()
   for at, view in log.views {
+    invariant links.size == at and are_linked(log.views, links)
+    invariant every viewer, last in latest { last < at and log.views[last].viewer == viewer }
+    invariant every i in 0..at { latest.get(log.views[i].viewer) is some(last) and i <= last }
+
     previous = latest.put(view.viewer, at)
     if previous is some(earlier) { links[earlier].next = at }
     links.push(Link { previous })
@@ -26,9 +102,17 @@ fn Trails.new(log: ViewLog) -> Trails {
 
 // Whether the view is its viewer's first of these campaigns, from the log's `from` on.
 fn Trails.is_first(self, at: Size, campaigns: [Campaign], from: Size) -> Bool {
+  claim at < @log.views.size
+    and result
+      == (campaigns.has(@log.views[at].campaign)
+        and not saw(@log.views[at].viewer, campaigns, @log.views, from, at))
+
   if not campaigns.has(@log.views[at].campaign) { return false }
   var here = at
   while @links[here].previous is some(earlier) and earlier >= from {
+    invariant here <= at and @log.views[here].viewer == @log.views[at].viewer
+    invariant not saw(@log.views[at].viewer, campaigns, @log.views, here, at)
+
     if campaigns.has(@log.views[earlier].campaign) { return false }
     here = earlier
   }
@@ -38,9 +122,17 @@ fn Trails.is_first(self, at: Size, campaigns: [Campaign], from: Size) -> Bool {
 
 // Whether the view is its viewer's last of these campaigns, before the log's `until`.
 fn Trails.is_last(self, at: Size, campaigns: [Campaign], until: Size) -> Bool {
+  claim at < @log.views.size
+    and result
+      == (campaigns.has(@log.views[at].campaign)
+        and not saw(@log.views[at].viewer, campaigns, @log.views, at + 1, until))
+
   if not campaigns.has(@log.views[at].campaign) { return false }
   var here = at
   while @links[here].next is some(later) and later < until {
+    invariant at <= here < @log.views.size and @log.views[here].viewer == @log.views[at].viewer
+    invariant not saw(@log.views[at].viewer, campaigns, @log.views, at + 1, here + 1)
+
     if campaigns.has(@log.views[later].campaign) { return false }
     here = later
   }
@@ -51,15 +143,28 @@ fn Trails.is_last(self, at: Size, campaigns: [Campaign], until: Size) -> Bool {
 // How many viewers some campaigns have in the log's views `from..until`.
 data Tally { from: Size = 0, until: Size = 0, viewers: Int = 0 }
 
+spec fn Tally.is_right(self, campaigns: [Campaign], views: [LoggedView]) -> Bool {
+  @viewers == reached(campaigns, views, @from, @until).size()
+}
+
 fn Tally.slide(edit self, trails: Trails, campaigns: [Campaign], from: Size, until: Size) {
   require @from <= from <= until and @until <= until <= trails.log.views.size
+  require @from <= @until
+  proved require @is_right(campaigns, trails.log.views)
+  claim @is_right(campaigns, trails.log.views) and @from == from and @until == until
 
   while @until < until {
+    invariant @is_right(campaigns, trails.log.views)
+
+    proof one_more(campaigns, trails.log.views, @from, @until, @until)
     if trails.is_first(@until, campaigns, @from) { @viewers += 1 }
     @until += 1
   }
 
   while @from < from {
+    invariant @is_right(campaigns, trails.log.views)
+
+    proof one_more(campaigns, trails.log.views, @from + 1, @until, @from)
     if trails.is_last(@from, campaigns, @until) { @viewers -= 1 }
     @from += 1
   }
@@ -68,14 +173,31 @@ fn Tally.slide(edit self, trails: Trails, campaigns: [Campaign], from: Size, unt
 data Question { campaigns: List<Campaign>, length: Millis }
 
 pub type Tallies { trails: Trails, by_question: Map<Question, Tally> = Map() }
+  claim every question, tally in @by_question {
+    tally.is_right(question.campaigns, @trails.log.views)
+  }
+  claim every method { @trails.log == old @trails.log }
 
-pub fn Tallies.new(log: ViewLog) -> Tallies { Tallies { trails: Trails.new(log) } }
+pub fn Tallies.new(log: ViewLog) -> Tallies {
+  claim result.trails.log == log
+
+  Tallies { trails: Trails.new(log) }
+}
 
 // How many different viewers any of these campaigns had in the `length` before `now`, which mustn't
 // go backward.
 pub fn Tallies.count(edit self, campaigns: [Campaign], length: Millis, now: Time) -> Int {
+  // It has each viewer in the window once, and nobody else.
+  spec in_window = (old @trails).log.views.filter(
+    view => campaigns.has(view.campaign) and now - length <= view.time < now
+  )
+  spec viewers = SpecSet.of(in_window.map(view => view.viewer))
+  claim result == viewers.size()
+
   from = @trails.log.views.partition_point(view => view.time < now - length)
   until = @trails.log.views.partition_point(view => view.time < now)
+  proof same_size(reached(campaigns, @trails.log.views, 0, 0), SpecSet<u64>())
+  proof same_size(reached(campaigns, @trails.log.views, from, until), viewers)
   edit tally = @by_question.get_or_insert(Question { campaigns, length }, Tally {})
   tally.slide(@trails, campaigns, from, until)
   tally.viewers

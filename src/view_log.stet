@@ -19,8 +19,12 @@ pub data LoggedView { time: Time, node: NodeId, campaign: Campaign, viewer: u64 
 pub type ViewLog {
   // In byte order. A campaign's number is its place in this list.
   pub readonly campaigns: List<Text>,
-  pub readonly views: List<LoggedView>,  // oldest first
+  pub readonly views: List<LoggedView>,
 }
+  // The views are oldest first.
+  claim every j in 0..@views.size {
+    every i in 0..j { @views[i].time <= @views[j].time }
+  }
 
 pub table Flaw | message: LogLine {
   fields       | "it has to be time,node,campaign,viewer"
@@ -78,6 +82,10 @@ fn number_below(digits: Str, limit: Int) -> Size? {
 }
 
 fn number_campaigns(lines: [Line]) -> ViewLog {
+  proved require every j in 0..lines.size {
+    every i in 0..j { lines[i].time <= lines[j].time }
+  }
+
   if lines.is_empty() { fail BadLog.no_views }
   var names = Set<Text>()
   for line in lines { names.add(line.campaign) }
