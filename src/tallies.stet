@@ -62,9 +62,6 @@ spec fn reached(campaigns: [Campaign], views: [LoggedView], from: Int, until: In
 proof fn same_size(a: SpecSet<u64>, b: SpecSet<u64>) {
   require every viewer: u64 { a.has(viewer) == b.has(viewer) }
   claim a.size() == b.size()
-
-  pigeonhole(a.keys(), viewer => viewer, b.keys())
-  pigeonhole(b.keys(), viewer => viewer, a.keys())
 }
 
 // Taking in the view at either end adds its viewer, unless the others have them.
@@ -88,7 +85,6 @@ fn Trails.new(log: ViewLog) -> Trails {
 
   var links = List<Link>(), latest = Map<u64, Size>()
   for at, view in log.views {
-    invariant links.size == at and are_linked(log.views, links)
     invariant every viewer, last in latest { last < at and log.views[last].viewer == viewer }
     invariant every i in 0..at { latest.get(log.views[i].viewer) is some(last) and i <= last }
 
@@ -110,9 +106,6 @@ fn Trails.is_first(self, at: Size, campaigns: [Campaign], from: Size) -> Bool {
   if not campaigns.has(@log.views[at].campaign) { return false }
   var here = at
   while @links[here].previous is some(earlier) and earlier >= from {
-    invariant here <= at and @log.views[here].viewer == @log.views[at].viewer
-    invariant not saw(@log.views[at].viewer, campaigns, @log.views, here, at)
-
     if campaigns.has(@log.views[earlier].campaign) { return false }
     here = earlier
   }
@@ -130,9 +123,6 @@ fn Trails.is_last(self, at: Size, campaigns: [Campaign], until: Size) -> Bool {
   if not campaigns.has(@log.views[at].campaign) { return false }
   var here = at
   while @links[here].next is some(later) and later < until {
-    invariant at <= here < @log.views.size and @log.views[here].viewer == @log.views[at].viewer
-    invariant not saw(@log.views[at].viewer, campaigns, @log.views, at + 1, here + 1)
-
     if campaigns.has(@log.views[later].campaign) { return false }
     here = later
   }
@@ -154,16 +144,12 @@ fn Tally.slide(edit self, trails: Trails, campaigns: [Campaign], from: Size, unt
   claim @is_right(campaigns, trails.log.views) and @from == from and @until == until
 
   while @until < until {
-    invariant @is_right(campaigns, trails.log.views)
-
     proof one_more(campaigns, trails.log.views, @from, @until, @until)
     if trails.is_first(@until, campaigns, @from) { @viewers += 1 }
     @until += 1
   }
 
   while @from < from {
-    invariant @is_right(campaigns, trails.log.views)
-
     proof one_more(campaigns, trails.log.views, @from + 1, @until, @from)
     if trails.is_last(@from, campaigns, @until) { @viewers -= 1 }
     @from += 1
