@@ -157,7 +157,7 @@ name the late nodes. A lower `--precision` makes busy campaigns cheaper, and the
   with the peers that are answering, and waits longer if the network turns out to be slow or lossy.
 - **The simulation** (network, cluster, simulation, tallies) and **the command** (options, view_log,
   report, main).
-- **Only proofs use** history, which lists every view and bulletin, and proofs/wire.
+- **Only proofs use** history, which lists every view and bulletin, and the files in src/proofs.
 
 ## What's proved
 All of this holds for each campaign, and for each combination of them. A count is worked out from a
