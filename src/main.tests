@@ -830,3 +830,40 @@ test "a viewer stays in a combination while any of its campaigns has them in the
 
   with_tool(() => { expect replay(log, arguments) == csv_of(counts) })
 }
+
+type Crowd = Int where 1 <= it <= 100
+type Early = Int where 0 <= it <= 200
+
+// In milliseconds. The command refuses a length of time that's longer.
+type AnyDelay = Int where 1 <= it <= 1_152_921_504_606_846
+
+data Row { time: Early, node: u8, is_of_a: Bool, viewer: u64 }
+
+// Every node but one retires, at one of the times or else at the last.
+test "no log, retirement plan or delay makes the command panic" (
+  rows: List<Row>,
+  nodes: Crowd,
+  survivor: u8,
+  times: List<Early>,
+  last: Early,
+  delay: AnyDelay,
+) with scenarios {
+  set_time_limit(120s)
+  var log = chosen_log()
+  for row in rows {
+    log.add("{row.time},{row.node % nodes},{if row.is_of_a { "a" } else { "b" }},{row.viewer}\n")
+  }
+
+  var arguments = "--nodes {nodes} --delay {delay}ms --interval 1ms --budget 64 --precision 4"
+    + " --duration 400ms --every 100ms --window 150ms"
+  for node in 0..nodes {
+    if node != survivor % nodes {
+      arguments.add(" --retire {node}@{times.get(node) else last}ms")
+    }
+  }
+
+  with_tool(() => {
+    result = replay(log, arguments)
+    expect result.exit_code == 0 and result.stdout.contains("The packets had")
+  })
+}
