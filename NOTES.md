@@ -89,17 +89,24 @@ Each rule holds for every campaign, and for every combination of them.
 - Rule 6 puts no bound on the error. With steady traffic the grace has at most about a tenth of the
   window's views, but with a handful of viewers it can have far more: `--rate 1 --window 5s --every 1s`
   has estimates that are 33% off and name nobody. If a window's only view is in the grace, the
-  estimate can be 0.
+  estimate can be 0. A large burst in the grace can be missed in the same way: 100,000 viewers in a
+  window's last two seconds leave every node about 60% low, and nobody is named. A log's run ends
+  within a second of its last view by default, so its last report is open to that.
+- Viewers who choose their own numbers can inflate a count at will, and nobody is named for it.
 - Packets aren't anonymous, since the scrambling has no secret key. Someone who reads them and can
   list the audience's numbers can match a rare pattern to one viewer, and so learn when they were seen
   and in which campaigns. With the defaults, 1,476 of the 500,000 viewers have a pattern of their own.
+  It's 94,502 of them at `--precision 16`, and 739 of an audience of 1,000 by default.
 - There's no target for how fast news travels. A bulletin moves at one packet for each round trip,
   and news needs several transfers in a row to reach every node. So
   `--calm --nodes 16 --window 1m --loss 0 --delay 500ms` is 21% low on average, and names the late nodes.
 - An ask has room for about eight missing stretches at the smallest budget, and about 170 at the
   default. If more nodes than that are out of reach, each answer has all the entries since they were
   lost, so the rest of the news is slower. A retired node's hole takes up room too, until the longest
-  window has slid past it.
+  window has slid past it. So retiring many nodes can slow the rest for a whole window. They then have
+  to catch up, which can take a few more windows if the budget can barely carry a sketch in one.
+- The CSV's `missing` has no times. So until the window has slid past a retirement, a node that's named
+  for its last moments looks there just like one that's down.
 - Each node takes 24 bytes for each register of each campaign, even an empty one. With 64 campaigns
   that's 1.6 MB by default, and 100 MB at `--precision 16`.
 - The nodes' clocks agree to the millisecond. Skew isn't simulated.

@@ -196,9 +196,9 @@ window's *ranks*, which say how rare the rarest pattern in each register is.
 - The changes that are worked out for an ask have all the wanted news that the node has, with the
   entries behind it, and nothing from before the earliest of that. That a node answers with those
   changes is only tested.
-- No silent peer holds a node up for long, whoever has retired. Each time that a peer gets a turn or
-  sends a packet of changes, it earns no more than three asks, or twice the most that the node has ever
-  sent in a row without getting any further with a bulletin.
+- A node's patience with a peer is bounded by what it has really waited, whoever has retired. No peer
+  is ever due more than three further asks, or twice the most that the node has sent in a row without
+  getting any further with a bulletin.
 
 **A retirement**
 - No estimate names a node for the time since it retired. It can still be named for the time before.
@@ -246,7 +246,8 @@ window's *ranks*, which say how rare the rarest pattern in each register is.
   case where they don't.
 - The exact and central counts agree with a list of every view, for each window and each combination
   at each millisecond. No node has a view that came to one that was down.
-- Whatever a sketch's ranks, its count is reported, up to the limit.
+- Whatever a sketch's ranks, its count is reported, up to the limit. Generated logs, retirement plans
+  and delays don't make the command panic.
 - Plotting a few combinations takes at most twice the time of a run without `--reach`.
 - More campaigns take no more packets, and the budgets in the worked example are enough.
 - That the simulated faults happen as planned, the options (including the plan that `--retire` gives),
