@@ -38,8 +38,10 @@ The last of those reports a split, its recovery, and the hole that a restart lea
                 node 2    48,846   -9.1%  node 2 from 44.37s to 50s
 
 `central` is one sketch that was given every view, so its error is the sketch's own, and the rest of
-a node's error is from gossip. An estimate that names nobody can still miss the last 3 seconds of its
-window (`--grace`), or the last tenth if that's less.
+a node's error is from gossip. A restart keeps nothing: the node gets its sketches back from its peers,
+but the views that it hadn't passed on are gone. So it's named, even by itself, until the window has
+slid past the hole. An estimate that names nobody can still miss the last 3 seconds of its window
+(`--grace`), or the last tenth if that's less.
 
 News takes a second or so to get around with the default settings. It takes longer with more nodes,
 more traffic, a larger sketch or a smaller budget, and once it's later than the grace, the estimates
@@ -87,9 +89,9 @@ Lines may come in any order and end in CRLF, the header is optional, and empty l
 log with a bad line is refused, with that line's number.
 
 **Counts can be trusted only if viewers can't choose their own numbers.** A sketch can't tell a few
-numbers that were chosen for their rare patterns from a huge audience. An estimate above
-9,223,372,036,854,775,807 is given as that number, in the tables and the CSV, and its error is worked
-out from that.
+numbers that were chosen for their rare patterns from a huge audience, so such viewers can inflate a
+count at will, and nobody is named for it. An estimate above 9,223,372,036,854,775,807 is given as that
+number, in the tables and the CSV, and its error is worked out from that.
 
 The run ends on the first whole second after the latest view. If `--duration` ends it sooner, the
 views from then on are left out. It still has a split and a crash, unless you choose your own or give
