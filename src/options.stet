@@ -10,8 +10,9 @@ import ./node { Settings }
 import ./register { Time }
 import ./report
 import ./retirements { Retirements }
-import ./simulation { MadeUp, Reach, Scenario, Traffic }
+import ./simulation { Scenario }
 import ./sketch { Campaign, Precision }
+import ./traffic { MadeUp, Reach, Traffic }
 import ./view_log { ViewLog }
 import ./wire { Budget }
 
@@ -160,7 +161,6 @@ pub fn Options.scenario(self, take log: ViewLog?) -> Scenario {
     })),
   }
 
-  reaches = @reaches(log)
   Scenario {
     plan,
     seed: @seed,
@@ -168,26 +168,23 @@ pub fn Options.scenario(self, take log: ViewLog?) -> Scenario {
     report_every: @every.ms(),
     windows,
     traffic: @traffic(log),
-    reaches,
   }
 }
 
 fn Options.traffic(self, take log: ViewLog?) -> Traffic {
   match take log {
-    some(views) => :logged(views)
+    some(views) => {
+      reaches = @reaches(views.campaigns)
+      :logged(Frozen.of(views), reaches)
+    }
     none => :made_up(MadeUp { views_per_second: @rate else 2000, audience: @audience else 500_000 })
   }
 }
 
-fn Options.reaches(self, log: ViewLog?) -> List<Reach> {
-  names = log?.campaigns else return [Reach { label: none, campaigns: [0] }]
+// Without --reach, each of the log's campaigns is reported alone.
+fn Options.reaches(self, names: List<Text>) -> List<Reach> {
   labels = if @reach.is_empty() { names } else { @reach.map(label => label.text()) }
-  var reaches = List<Reach>()
-  for label in labels {
-    reaches.push(Reach { label, campaigns: campaigns_in(label, names) })
-  }
-
-  reaches
+  labels.map(label => Reach { label, campaigns: campaigns_in(label, names) })
 }
 
 // The numbers of the campaigns in a label such as shoes+hats.

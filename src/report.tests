@@ -2,8 +2,8 @@ import random
 import ./cluster { Cluster, Plan }
 import ./node { Settings }
 import ./register { Time }
-import ./simulation { MadeUp }
 import ./sketch
+import ./traffic { MadeUp }
 
 test duration {
   0         => "0s"

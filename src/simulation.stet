@@ -1,5 +1,4 @@
 // Shows made-up or logged views to a cluster, and compares its estimates with exact counts.
-import math { tau }
 import random
 import ./cluster { Cluster, Plan }
 import ./estimate { Estimate, Millis }
@@ -8,15 +7,7 @@ import ./knowledge { NodeId }
 import ./register { Time }
 import ./sketch { Campaign, Sketch }
 import ./tallies { Tallies }
-import ./view_log { LoggedView, ViewLog }
-
-// Views of one campaign, whose viewers are drawn from an audience of this size.
-pub data MadeUp { views_per_second: u32, audience: Int } where audience > 0
-
-pub type Traffic = made_up(MadeUp) | logged(ViewLog)
-
-// The viewers of any of these campaigns. Made-up traffic has no label.
-pub data Reach { label: Text?, campaigns: List<Campaign> }
+import ./traffic { Feed, NewView, Reach, Traffic }
 
 pub data Scenario {
   plan: Plan,
@@ -25,7 +16,6 @@ pub data Scenario {
   report_every: Millis,
   windows: List<Millis>,
   traffic: Traffic,
-  reaches: List<Reach> = [Reach { label: none, campaigns: [0] }],
 } where report_every > 0 and windows.all(length => length <= plan.settings.horizon)
 
 pub data Comparison {
@@ -39,15 +29,11 @@ pub data Comparison {
 
 pub data Report { at: Time, windows: List<Comparison>, retired: List<NodeId> = [] }
 
-// Traffic swells and ebbs by half over this long, so that the counts have something to follow.
-const wave_ms = 150_000
-
 pub type Simulation {
   scenario: Scenario,
   pub readonly cluster: Cluster,
-  rng: random.Rng,
-  views_owed: F64 = 0.0,
-  pub readonly views: Int = 0,
+  feed: Feed,
+  pub readonly views: Int = 0,      // how many have been shown
   last_seen: List<Map<u64, Time>>,  // for each campaign
   combined: Tallies?,               // It's none unless a reach has several campaigns.
   central: Sketch,
@@ -60,7 +46,7 @@ pub fn Simulation.new(scenario: Scenario) -> Simulation {
   Simulation {
     scenario,
     cluster: Cluster.new(scenario.plan, random.stream(scenario.seed, 0)),
-    rng: random.stream(scenario.seed, 1),
+    feed: Feed.new(scenario.traffic, random.stream(scenario.seed, 1)),
     last_seen: List.filled(settings.campaigns, Map()),
     combined: tallies_for(scenario),
     central: Sketch.new(settings.precision, settings.campaigns),
@@ -68,8 +54,8 @@ pub fn Simulation.new(scenario: Scenario) -> Simulation {
 }
 
 fn tallies_for(scenario: Scenario) -> Tallies? {
-  :logged(log) = scenario.traffic else return none
-  if scenario.reaches.all(reach => reach.campaigns.size == 1) { none } else { Tallies.new(log) }
+  :logged(log, reaches) = scenario.traffic else return none
+  if reaches.all(reach => reach.campaigns.size == 1) { none } else { Tallies.new(log.value) }
 }
 
 // Runs until the next report is due. The last one is at the end of the run.
@@ -77,63 +63,31 @@ pub fn Simulation.next_report(edit self) -> Report? {
   if @cluster.now == @scenario.duration { return none }
   at = min(@cluster.now + @scenario.report_every, @scenario.duration)
   while @cluster.now < at {
-    @show_views()
+    while @feed.next_view(@cluster) is some(view) { @show(view) }
     @cluster.tick()
     @forget_old_viewers()
   }
 
   var windows = List<Comparison>()
-  for reach in copy @scenario.reaches {
+  for reach in @scenario.traffic.reaches() {
     for length in copy @scenario.windows { windows.push(@compare(reach, length)) }
   }
 
   Report { at, windows, retired: @scenario.plan.settings.retirements.retired_by(at) }
 }
 
-fn Simulation.show_views(edit self) {
-  match @scenario.traffic {
-    :made_up(made_up) => @make_up_views(made_up)
-    :logged(_) => @replay_views()
-  }
-}
-
-fn Simulation.replay_views(edit self) {
-  while @next_logged_view() is some(view) and view.time == @cluster.now {
-    @show(view.node, view.campaign, view.viewer)
-  }
-}
-
-fn Simulation.next_logged_view(self) -> LoggedView? {
-  :logged(log) = @scenario.traffic else return none
-  log.views.get(@views)
-}
-
-// Each view goes to any node that's up. If none is, there's no view.
-fn Simulation.make_up_views(edit self, made_up: MadeUp) {
-  now = @cluster.now
-  swell = 1.0 + 0.5 * (tau * F64(now % wave_ms) / F64(wave_ms)).sin()
-  @views_owed += swell * F64(made_up.views_per_second) / 1000.0
-  if @views_owed < 1.0 { return }
-
-  live = @cluster.live_nodes()
-  while @views_owed >= 1.0 {
-    @views_owed -= 1.0
-    node = @rng.choice(live) else continue
-    @show(node, 0, u64(@rng.below(made_up.audience)))
-  }
-}
-
-fn Simulation.show(edit self, node: NodeId, campaign: Campaign, viewer: u64) {
+fn Simulation.show(edit self, view: NewView) {
   (now, precision) = (@cluster.now, @scenario.plan.settings.precision)
-  @cluster.see(node, campaign, viewer)
+  @cluster.see(view.node, view.campaign, view.viewer)
   @views += 1
-  @last_seen[campaign][viewer] = now
-  @central.merge([sketch.entry_for(viewer, now, precision).in_campaign(campaign, precision)])
+  @last_seen[view.campaign][view.viewer] = now
+  entry = sketch.entry_for(view.viewer, now, precision)
+  @central.merge([entry.in_campaign(view.campaign, precision)])
 }
 
-fn after_showing(simulation: Simulation, view: LoggedView) -> Simulation {
+fn after_showing(simulation: Simulation, view: NewView) -> Simulation {
   var after = copy simulation
-  after.show(view.node, view.campaign, view.viewer)
+  after.show(view)
   after
 }
 
@@ -142,7 +96,7 @@ spec fn counts_alike(a: Simulation, b: Simulation) -> Bool {
 }
 
 // A view adds the same to the total, and to the exact and central counts, whoever has retired.
-pub proof fn retirements_change_no_count(a: Simulation, b: Simulation, view: LoggedView) {
+pub proof fn retirements_change_no_count(a: Simulation, b: Simulation, view: NewView) {
   require counts_alike(a, b) and a.cluster.now == b.cluster.now
   require a.scenario.plan.settings.precision == b.scenario.plan.settings.precision
   claim if after_showing(a, view) returns first {

@@ -3,6 +3,8 @@ import ./coverage { Span }
 import ./network { Conditions, Split }
 import ./node { Settings }
 import ./retirements { Retirements }
+import ./traffic { MadeUp }
+import ./view_log { ViewLog }
 
 const settings = Settings { nodes: 3, precision: 8, horizon: 2000, grace: 200, budget: 400 }
 
@@ -180,6 +182,7 @@ fn plain_count(rows: [Row]) -> F64 {
 // Every combination of three campaigns, with node 2 down for a while.
 fn replay_of(rows: [Row], horizon: Millis, grace: Millis, down: Span, seed: Int) -> Scenario {
   combinations: List<List<Campaign>> = [[0], [1], [2], [0, 1], [2, 0], [1, 2], [0, 1, 2]]
+  reaches = combinations.map(campaigns => Reach { label: "{campaigns}", campaigns })
   Scenario {
     plan: Plan {
       settings: Settings { nodes: 3, precision: 4, horizon, grace, budget: 64, campaigns: 3 },
@@ -191,8 +194,7 @@ fn replay_of(rows: [Row], horizon: Millis, grace: Millis, down: Span, seed: Int)
     duration: 40,
     report_every: 1,
     windows: [horizon, 3],
-    traffic: :logged(log_of(rows)),
-    reaches: combinations.map(campaigns => Reach { label: "{campaigns}", campaigns }),
+    traffic: :logged(Frozen.of(log_of(rows)), reaches),
   }
 }
 
@@ -210,7 +212,7 @@ test "every combination in a log is counted as a list of all its views would be"
     expect simulation.views == rows.count(row => row.time < report.at)
     expect report.windows.size == 14
     for at, window in report.windows {
-      reach = scenario.reaches[at / 2]
+      reach = scenario.traffic.reaches()[at / 2]
       expect (window.label, window.length) == (reach.label, scenario.windows[at % 2])
       counted = rows.filter(row => {
         reach.campaigns.has(row.campaign) and report.at - window.length <= row.time < report.at
@@ -235,7 +237,7 @@ test "once the news is in, each node counts a combination as one campaign, and n
   down = if is_in_window { Span { from: 0, until: 20 } } else { Span { from: 800, until: 900 } }
   scenario = Scenario { ..replay_of(rows, 600, 60, down, seed), duration: 600, report_every: 600 }
   windows = reports_of(scenario)[0].windows
-  for at, reach in scenario.reaches {
+  for at, reach in scenario.traffic.reaches() {
     had = rows.filter(row => {
       reach.campaigns.has(row.campaign) and (row.node != 2 or not down.has(row.time))
     })
