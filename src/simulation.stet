@@ -3,10 +3,10 @@ import random
 import ./cluster { Cluster, Plan }
 import ./estimate { Estimate, Millis }
 import ./estimator
+import ./exact_counts { ExactCounts }
 import ./knowledge { NodeId }
 import ./register { Time }
-import ./sketch { Campaign, Sketch }
-import ./tallies { Tallies }
+import ./sketch { Sketch }
 import ./traffic { Feed, NewView, Reach, Traffic }
 
 pub data Scenario {
@@ -33,9 +33,8 @@ pub type Simulation {
   scenario: Scenario,
   pub readonly cluster: Cluster,
   feed: Feed,
-  pub readonly views: Int = 0,      // how many have been shown
-  last_seen: List<Map<u64, Time>>,  // for each campaign
-  combined: Tallies?,               // It's none unless a reach has several campaigns.
+  pub readonly views: Int = 0,  // how many have been shown
+  exact: ExactCounts,
   central: Sketch,
 }
 
@@ -47,15 +46,9 @@ pub fn Simulation.new(scenario: Scenario) -> Simulation {
     scenario,
     cluster: Cluster.new(scenario.plan, random.stream(scenario.seed, 0)),
     feed: Feed.new(scenario.traffic, random.stream(scenario.seed, 1)),
-    last_seen: List.filled(settings.campaigns, Map()),
-    combined: tallies_for(scenario),
+    exact: ExactCounts.new(scenario.traffic.log(), settings.campaigns, settings.horizon),
     central: Sketch.new(settings.precision, settings.campaigns),
   }
-}
-
-fn tallies_for(scenario: Scenario) -> Tallies? {
-  :logged(log, reaches) = scenario.traffic else return none
-  if reaches.all(reach => reach.campaigns.size == 1) { none } else { Tallies.new(log.value) }
 }
 
 // Runs until the next report is due. The last one is at the end of the run.
@@ -65,7 +58,7 @@ pub fn Simulation.next_report(edit self) -> Report? {
   while @cluster.now < at {
     while @feed.next_view(@cluster) is some(view) { @show(view) }
     @cluster.tick()
-    @forget_old_viewers()
+    @exact.forget_old_viewers(@cluster.now)
   }
 
   var windows = List<Comparison>()
@@ -80,7 +73,7 @@ fn Simulation.show(edit self, view: NewView) {
   (now, precision) = (@cluster.now, @scenario.plan.settings.precision)
   @cluster.see(view.node, view.campaign, view.viewer)
   @views += 1
-  @last_seen[view.campaign][view.viewer] = now
+  @exact.see(view.campaign, view.viewer, now)
   entry = sketch.entry_for(view.viewer, now, precision)
   @central.merge([entry.in_campaign(view.campaign, precision)])
 }
@@ -92,7 +85,7 @@ fn after_showing(simulation: Simulation, view: NewView) -> Simulation {
 }
 
 spec fn counts_alike(a: Simulation, b: Simulation) -> Bool {
-  a.views == b.views and identical(a.last_seen, b.last_seen) and identical(a.central, b.central)
+  a.views == b.views and identical(a.exact, b.exact) and identical(a.central, b.central)
 }
 
 // A view adds the same to the total, and to the exact and central counts, whoever has retired.
@@ -102,38 +95,6 @@ pub proof fn retirements_change_no_count(a: Simulation, b: Simulation, view: New
   claim if after_showing(a, view) returns first {
     if after_showing(b, view) returns second { counts_alike(first, second) }
   }
-}
-
-fn Simulation.forget_old_viewers(edit self) {
-  // No viewer is dropped from the longest window, and none is added.
-  claim @last_seen.size == old @last_seen.size
-  claim every campaign, viewers in old @last_seen {
-    every viewer, seen in viewers {
-      if seen >= @cluster.now - @scenario.plan.settings.horizon {
-        @last_seen[campaign].get(viewer) == seen
-      }
-    }
-  }
-
-  claim every campaign, viewers in @last_seen {
-    every viewer, seen in viewers { (old @last_seen)[campaign].get(viewer) == seen }
-  }
-
-  (now, horizon) = (@cluster.now, @scenario.plan.settings.horizon)
-  if now % (horizon + 1) != 0 { return }
-  for edit viewers in @last_seen { viewers.retain((_, seen) => seen >= now - horizon) }
-}
-
-fn Simulation.exact_count(edit self, campaigns: [Campaign], length: Millis) -> Int {
-  now = @cluster.now
-
-  // One campaign has each viewer once already.
-  if campaigns is [only] {
-    return @last_seen[only].count((_, seen) => seen >= now - length)
-  }
-
-  edit combined = @combined else panic("only a log has several campaigns")
-  combined.count(campaigns, length, now)
 }
 
 fn Simulation.compare(edit self, reach: Reach, length: Millis) -> Comparison {
@@ -151,7 +112,7 @@ fn Simulation.compare(edit self, reach: Reach, length: Millis) -> Comparison {
   Comparison {
     label: reach.label,
     length,
-    exact: @exact_count(reach.campaigns, length),
+    exact: @exact.count(reach.campaigns, length, @cluster.now),
     central: estimator.count_distinct(central),
     by_node,
   }

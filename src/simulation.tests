@@ -1,8 +1,10 @@
 import ./cluster { Crash }
 import ./coverage { Span }
+import ./exact_counts
 import ./network { Conditions, Split }
 import ./node { Settings }
 import ./retirements { Retirements }
+import ./sketch { Campaign }
 import ./traffic { MadeUp }
 import ./view_log { ViewLog }
 
@@ -86,7 +88,7 @@ test "every window is counted as a list of all the views would be" (
 test "old viewers are forgotten" {
   var simulation = Simulation.new(brief_scenario(5, 1_000_000_000_000, 1))
   while simulation.next_report() is some(report) {
-    expect simulation.last_seen[0].all((_, seen) => seen >= report.at - 10)
+    expect exact_counts.times_kept(simulation.exact).all(seen => seen >= report.at - 10)
   }
 }
 

@@ -13,28 +13,38 @@ import ./view_log { LoggedView, ViewLog }
 // Where the log has the same viewer's views before and after this one, in any campaign.
 data Link { previous: Size?, next: Size? = none }
 
-// A log, with a link for each of its views.
-type Trails { log: ViewLog, links: List<Link> }
-  claim @links.size == @log.views.size and are_linked(@log.views, @links)
+// A log, and the links of its views. Those are only made once a count needs them, so a run that has
+// no combination doesn't pay for them.
+type Trails { log: Frozen<ViewLog>, links: List<Link> = [] }
+  claim are_linked(@log.views, @links)
 
-fn Trails.new(log: ViewLog) -> Trails {
-  claim result.log == log
+fn Trails.is_ready(self) -> Bool { @links.size == @log.views.size }
+
+fn Trails.make_ready(edit self) {
+  claim @is_ready() and @log == old @log
+
+  if not @is_ready() { @links = links_of(@log.views) }
+}
+
+fn links_of(views: [LoggedView]) -> List<Link> {
+  claim result.size == views.size and are_linked(views, result)
 
   var links = List<Link>(), latest = Map<u64, Size>()
-  for at, view in log.views {
-    invariant every viewer, last in latest { last < at and log.views[last].viewer == viewer }
-    invariant every i in 0..at { latest.get(log.views[i].viewer) is some(last) and i <= last }
+  for at, view in views {
+    invariant every viewer, last in latest { last < at and views[last].viewer == viewer }
+    invariant every i in 0..at { latest.get(views[i].viewer) is some(last) and i <= last }
 
     previous = latest.put(view.viewer, at)
     if previous is some(earlier) { links[earlier].next = at }
     links.push(Link { previous })
   }
 
-  Trails { log, links }
+  links
 }
 
 // Whether the view is its viewer's first of these campaigns, from the log's `from` on.
 fn Trails.is_first(self, at: Size, campaigns: [Campaign], from: Size) -> Bool {
+  proved require @is_ready()
   claim at < @log.views.size
     and result
       == (campaigns.has(@log.views[at].campaign)
@@ -52,6 +62,7 @@ fn Trails.is_first(self, at: Size, campaigns: [Campaign], from: Size) -> Bool {
 
 // Whether the view is its viewer's last of these campaigns, before the log's `until`.
 fn Trails.is_last(self, at: Size, campaigns: [Campaign], until: Size) -> Bool {
+  proved require @is_ready()
   claim at < @log.views.size
     and result
       == (campaigns.has(@log.views[at].campaign)
@@ -76,7 +87,7 @@ spec fn Tally.is_right(self, campaigns: [Campaign], views: [LoggedView]) -> Bool
 
 fn Tally.slide(edit self, trails: Trails, campaigns: [Campaign], from: Size, until: Size) {
   require @from <= from <= until and @from <= @until <= until <= trails.log.views.size
-  proved require @is_right(campaigns, trails.log.views)
+  proved require trails.is_ready() and @is_right(campaigns, trails.log.views)
   claim @is_right(campaigns, trails.log.views) and @from == from and @until == until
 
   while @until < until {
@@ -100,10 +111,10 @@ pub type Tallies { trails: Trails, by_question: Map<Question, Tally> = Map() }
   }
   claim every method { @trails.log == old @trails.log }
 
-pub fn Tallies.new(log: ViewLog) -> Tallies {
+pub fn Tallies.new(log: Frozen<ViewLog>) -> Tallies {
   claim result.trails.log == log
 
-  Tallies { trails: Trails.new(log) }
+  Tallies { trails: Trails { log } }
 }
 
 // How many different viewers any of these campaigns had in the `length` before `now`, which mustn't
@@ -116,6 +127,7 @@ pub fn Tallies.count(edit self, campaigns: [Campaign], length: Millis, now: Time
   spec viewers = SpecSet.of(in_window.map(view => view.viewer))
   claim result == viewers.size()
 
+  @trails.make_ready()
   from = @trails.log.views.partition_point(view => view.time < now - length)
   until = @trails.log.views.partition_point(view => view.time < now)
   proof same_size(reached(campaigns, @trails.log.views, 0, 0), SpecSet<u64>())

@@ -16,7 +16,7 @@ test "a count has each viewer in the window once, and nobody else" (
   rows: List<Row>,
   questions: List<Asked>,
 ) {
-  var tallies = Tallies.new(log_of(rows)), now = 0
+  var tallies = Tallies.new(Frozen.of(log_of(rows))), now = 0
   for _ in 0..4 {
     for asked in questions {
       now += asked.wait

@@ -26,6 +26,14 @@ pub fn Traffic.reaches(self) -> List<Reach> {
   }
 }
 
+// Made-up views are never logged, so their log is empty.
+pub fn Traffic.log(self) -> Frozen<ViewLog> {
+  match self {
+    :made_up(_) => Frozen.of(ViewLog.empty())
+    :logged(log, _) => log
+  }
+}
+
 // A view that's happening now, and the node that it's meant for.
 pub data NewView { node: NodeId, campaign: Campaign, viewer: u64 }
 

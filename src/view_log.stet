@@ -26,6 +26,8 @@ pub type ViewLog {
     every i in 0..j { @views[i].time <= @views[j].time }
   }
 
+pub fn ViewLog.empty() -> ViewLog { ViewLog { campaigns: [], views: [] } }
+
 pub table Flaw | message: LogLine {
   fields       | "it has to be time,node,campaign,viewer"
   time         | "the time has to be plain digits, below 86400000"
@@ -104,6 +106,6 @@ fn number_campaigns(lines: [Line]) -> ViewLog {
 
 // The first whole second after the latest view.
 pub fn ViewLog.end(self) -> Time {
-  latest = @views.last() else panic("a log has views")
+  latest = @views.last() else panic("a log that was read has views")
   (latest.time / 1000 + 1) * 1000
 }
