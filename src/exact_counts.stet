@@ -9,6 +9,7 @@ pub type ExactCounts {
   horizon: Millis,  // the longest window
   // For each campaign, when each of its recent viewers last saw it.
   last_seen: List<Map<u64, Time>>,
+  last_sweep: Time = 0,
   tallies: Tallies,
 }
 
@@ -51,9 +52,10 @@ pub fn ExactCounts.forget_old_viewers(edit self, now: Time) {
     every viewer, seen in viewers { (old @last_seen)[campaign].get(viewer) == seen }
   }
 
-  // It's called every millisecond, but a sweep visits every viewer. One sweep in each horizon costs
-  // little, and keeps nobody for more than two. The 1 is because a horizon may be 0.
-  if now % (@horizon + 1) != 0 { return }
+  // This is called every millisecond, but a sweep visits every viewer. One sweep in each horizon
+  // costs little, and keeps nobody for more than two.
+  if now - @last_sweep <= @horizon { return }
+  @last_sweep = now
   oldest = now - @horizon
   for edit viewers in @last_seen { viewers.retain((_, seen) => seen >= oldest) }
 }

@@ -48,8 +48,9 @@ pub fn Feed.new(traffic: Traffic, take rng: random.Rng) -> Feed {
 }
 
 // The next view of the cluster's current millisecond, or none once it has had them all. No
-// millisecond may be skipped.
-pub fn Feed.next_view(edit self, cluster: Cluster) -> NewView? {
+// millisecond may be skipped. It's inlined, as is the generator, since the calls made a quiet run
+// about 5% slower.
+pub inline fn Feed.next_view(edit self, cluster: Cluster) -> NewView? {
   match edit self {
     :made_up(generator) => generator.next_view(cluster)
     :logged(replay) => replay.next_view(cluster.now)
@@ -78,7 +79,7 @@ type Generator {
 }
 
 // Each view goes to any node that's up. If none is, there's no view.
-fn Generator.next_view(edit self, cluster: Cluster) -> NewView? {
+inline fn Generator.next_view(edit self, cluster: Cluster) -> NewView? {
   if cluster.now == @next_millisecond { @begin_millisecond(cluster) }
   while @views_owed >= 1.0 {
     @views_owed -= 1.0
@@ -90,7 +91,7 @@ fn Generator.next_view(edit self, cluster: Cluster) -> NewView? {
   none
 }
 
-fn Generator.begin_millisecond(edit self, cluster: Cluster) {
+inline fn Generator.begin_millisecond(edit self, cluster: Cluster) {
   swell = 1.0 + 0.5 * (tau * F64(cluster.now % wave_ms) / F64(wave_ms)).sin()
   @views_owed += swell * F64(@made_up.views_per_second) / 1000.0
   @next_millisecond += 1
