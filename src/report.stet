@@ -2,12 +2,13 @@
 import time
 import unicode
 import ./cluster { Crash }
+import ./comparison { Comparison, Report }
 import ./coverage { Span }
 import ./estimate { Estimate, Gap, Millis }
 import ./estimator
 import ./knowledge { NodeId }
 import ./retirements { Retirements }
-import ./simulation { Comparison, Report, Scenario, Simulation }
+import ./simulation { Scenario, Simulation }
 
 pub fn introduction(scenario: Scenario) -> Text {
   plan = scenario.plan

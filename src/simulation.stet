@@ -1,13 +1,11 @@
-// Shows made-up or logged views to a cluster, and compares its estimates with exact counts.
+// Plays the traffic to a cluster, and stops whenever a report is due.
 import random
 import ./cluster { Cluster, Plan }
-import ./estimate { Estimate, Millis }
-import ./estimator
+import ./comparison { Comparison, Report }
+import ./estimate { Millis }
 import ./exact_counts { ExactCounts }
-import ./knowledge { NodeId }
-import ./register { Time }
 import ./sketch { Sketch }
-import ./traffic { Feed, NewView, Reach, Traffic }
+import ./traffic { Feed, NewView, Traffic }
 
 pub data Scenario {
   plan: Plan,
@@ -18,24 +16,13 @@ pub data Scenario {
   traffic: Traffic,
 } where report_every > 0 and windows.all(length => length <= plan.settings.horizon)
 
-pub data Comparison {
-  label: Text? = none,
-  length: Millis,
-  exact: Int,
-  // The estimate of one sketch that was given every view, which has no error from gossip.
-  central: F64,
-  by_node: List<Estimate?>,  // It's none for a node that's down or has retired.
-}
-
-pub data Report { at: Time, windows: List<Comparison>, retired: List<NodeId> = [] }
-
 pub type Simulation {
   scenario: Scenario,
   pub readonly cluster: Cluster,
   feed: Feed,
   pub readonly views: Int = 0,  // how many have been shown
   exact: ExactCounts,
-  central: Sketch,
+  central: Sketch,  // It's given every view.
 }
 
 // The viewers and the network draw from separate streams, so that a change to the network's
@@ -63,7 +50,9 @@ pub fn Simulation.next_report(edit self) -> Report? {
 
   var windows = List<Comparison>()
   for reach in @scenario.traffic.reaches() {
-    for length in copy @scenario.windows { windows.push(@compare(reach, length)) }
+    for length in @scenario.windows {
+      windows.push(comparison.of(edit @cluster, edit @exact, @central, reach, length))
+    }
   }
 
   Report { at, windows, retired: @scenario.plan.settings.retirements.retired_by(at) }
@@ -94,26 +83,5 @@ pub proof fn retirements_change_no_count(a: Simulation, b: Simulation, view: New
   require a.scenario.plan.settings.precision == b.scenario.plan.settings.precision
   claim if after_showing(a, view) returns first {
     if after_showing(b, view) returns second { counts_alike(first, second) }
-  }
-}
-
-fn Simulation.compare(edit self, reach: Reach, length: Millis) -> Comparison {
-  start = max(@cluster.now - length, 0)
-  var by_node = List<Estimate?>()
-  for id in 0..@cluster.nodes.size {
-    // allow(slow-guard): checking the campaigns costs less than counting them
-    by_node.push(@cluster.estimate(id, reach.campaigns, length) catch _ {
-      panic("every window is within the horizon")
-    })
-  }
-
-  // allow(slow-guard): checking the campaigns costs less than counting them
-  central = @central.ranks_since(reach.campaigns, start)
-  Comparison {
-    label: reach.label,
-    length,
-    exact: @exact.count(reach.campaigns, length, @cluster.now),
-    central: estimator.count_distinct(central),
-    by_node,
   }
 }

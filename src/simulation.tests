@@ -1,11 +1,12 @@
 import ./cluster { Crash }
 import ./coverage { Span }
-import ./exact_counts
+import ./estimator
 import ./network { Conditions, Split }
 import ./node { Settings }
+import ./register { Time }
 import ./retirements { Retirements }
 import ./sketch { Campaign }
-import ./traffic { MadeUp }
+import ./traffic { MadeUp, Reach }
 import ./view_log { ViewLog }
 
 const settings = Settings { nodes: 3, precision: 8, horizon: 2000, grace: 200, budget: 400 }
