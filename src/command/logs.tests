@@ -66,3 +66,27 @@ test "a window's edges are exact, and a campaign after the run's end is still re
 
   expect replay(log, "{arguments} --csv") == csv_of(counts)
 }
+
+test "a byte-order mark, a repeated line and leading zeros add no viewer" {
+  log = "\u{feff}time,node,campaign,viewer\n100,0,a,7\n100,0,a,7\n0200,00,a,007\n300,0,a,6\n"
+  output = """
+    1 node, with sketches of 1,024 registers and a standard error of 3.3%.
+    They gossip every 100ms, in packets of up to 1,200 bytes.
+    The network loses 10% of packets, repeats 5%, and takes up to 40ms.
+
+    At 1s                  viewers  error  missing news
+      a, last 5s  exact          2
+                  central        2   0.0%
+                  node 0         2   0.0%
+
+    Estimates              count  mean error  worst error
+      by a central sketch      1        0.0%         0.0%
+      that name nobody         1        0.0%         0.0%
+      that name a node         0
+
+    4 views, 0 packets: 0 lost, 0 repeated, 0 stopped by a split.
+    The packets had 0 bytes in all, and the largest had 0.
+    """
+
+  expect replay(log, "--nodes 1 --calm --window 5s") == output_of(output)
+}

@@ -133,3 +133,68 @@ test "a viewer stays in a combination while any of its campaigns has them in the
 
   expect replay(log, arguments) == csv_of(counts)
 }
+
+test "a reach or a window that's given twice is reported twice, with the same counts" {
+  log = "1999,0,a,3\n2000,0,a,1\n2500,0,b,1\n2999,0,b,2\n"
+    + "4000,0,a,4\n8000,0,b,1\n8500,0,a,5\n8500,0,a,2\n"
+  arguments = "--nodes 1 --calm --reach a+b --reach b+a --reach a+a"
+    + " --duration 9s --every 3s --window 1s --window 1s --csv"
+  counts = """
+    3000,1000,a+b,exact,2,
+    3000,1000,a+b,central,2,
+    3000,1000,a+b,0,2,
+    3000,1000,a+b,exact,2,
+    3000,1000,a+b,central,2,
+    3000,1000,a+b,0,2,
+    3000,1000,b+a,exact,2,
+    3000,1000,b+a,central,2,
+    3000,1000,b+a,0,2,
+    3000,1000,b+a,exact,2,
+    3000,1000,b+a,central,2,
+    3000,1000,b+a,0,2,
+    3000,1000,a+a,exact,1,
+    3000,1000,a+a,central,1,
+    3000,1000,a+a,0,1,
+    3000,1000,a+a,exact,1,
+    3000,1000,a+a,central,1,
+    3000,1000,a+a,0,1,
+    6000,1000,a+b,exact,0,
+    6000,1000,a+b,central,0,
+    6000,1000,a+b,0,0,
+    6000,1000,a+b,exact,0,
+    6000,1000,a+b,central,0,
+    6000,1000,a+b,0,0,
+    6000,1000,b+a,exact,0,
+    6000,1000,b+a,central,0,
+    6000,1000,b+a,0,0,
+    6000,1000,b+a,exact,0,
+    6000,1000,b+a,central,0,
+    6000,1000,b+a,0,0,
+    6000,1000,a+a,exact,0,
+    6000,1000,a+a,central,0,
+    6000,1000,a+a,0,0,
+    6000,1000,a+a,exact,0,
+    6000,1000,a+a,central,0,
+    6000,1000,a+a,0,0,
+    9000,1000,a+b,exact,3,
+    9000,1000,a+b,central,3,
+    9000,1000,a+b,0,3,
+    9000,1000,a+b,exact,3,
+    9000,1000,a+b,central,3,
+    9000,1000,a+b,0,3,
+    9000,1000,b+a,exact,3,
+    9000,1000,b+a,central,3,
+    9000,1000,b+a,0,3,
+    9000,1000,b+a,exact,3,
+    9000,1000,b+a,central,3,
+    9000,1000,b+a,0,3,
+    9000,1000,a+a,exact,2,
+    9000,1000,a+a,central,2,
+    9000,1000,a+a,0,2,
+    9000,1000,a+a,exact,2,
+    9000,1000,a+a,central,2,
+    9000,1000,a+a,0,2,
+    """
+
+  expect replay(log, arguments) == csv_of(counts)
+}

@@ -56,6 +56,7 @@ test "a badly written retirement is refused" {
 
 test "a bad log, or an option that can't go with it, is refused" {
   good = "100,0,shoes,1\n200,1,hats,2\n"
+  crowded = List.filled_by(65, at => "0,0,c{at},7\n").join("")
   (log, arguments, reason) = each(
     (
       "time,node,campaign,viewer\n100,0,shoes,1\n\n9000,3,shoes,2\n200,0,shoes\n",
@@ -63,7 +64,8 @@ test "a bad log, or an option that can't go with it, is refused" {
       "line 4",
     ),
     ("time,node,campaign,viewer\n", "", "has no views"),
-    (List.filled_by(65, at => "0,0,c{at},7\n").join(""), "", "has 65 campaigns"),
+    (crowded, "", "has 65 campaigns"),
+    (crowded + " \n", "--csv", "line 66"),
     (good, "--rate 2000", "--rate can't go with --log"),
     (good, "--audience 500000", "--audience can't go with --log"),
     (good, "--reach shoes+Hats --csv", "names Hats, which isn't in the log"),

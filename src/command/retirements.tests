@@ -70,6 +70,25 @@ test "a node may retire at the very end of the run" {
   expect run("{short} --retire 0@10s").stdout.contains("node 0   retired\n")
 }
 
+test "a node that retires at the very end is named for the news that never got out" {
+  log = "1000,0,a,1\n1000,1,a,1\n2000,1,a,2\n3000,2,a,3\n4999,2,a,4\n5000,2,a,5\n"
+  arguments = "--nodes 3 --calm --loss 100 --retire 2@5s --duration 5s --every 4s --window 5s --csv"
+  counts = """
+    4000,5000,a,exact,3,
+    4000,5000,a,central,3,
+    4000,5000,a,0,1,1 2
+    4000,5000,a,1,2,0 2
+    4000,5000,a,2,1,0 1
+    5000,5000,a,exact,4,
+    5000,5000,a,central,4,
+    5000,5000,a,0,1,1 2
+    5000,5000,a,1,2,0 2
+    5000,5000,a,2,,
+    """
+
+  expect replay(log, arguments) == csv_of(counts)
+}
+
 test "a retirement is known across a split, and moves views to the far side" {
   log = "6000,1,shoes,1\n6500,1,hats,2\n7000,2,hats,1\n7500,3,hats,3\n8000,1,shoes,4\n"
   arguments = "--nodes 4 --retire 1,3@2s --split 0@1s..30s"
