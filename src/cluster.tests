@@ -3,7 +3,7 @@ import ./estimate { Gap }
 import ./estimator { count_distinct }
 import ./network { Split }
 import ./retirements { Retirements }
-import ./sketch { Entry }
+import ./sketch { Entry, Sketch }
 import ./wire
 
 type SmallId = Int where 0 <= it < 4
@@ -19,10 +19,9 @@ type Budget = Int where 64 <= it <= 200
 
 type FewCampaigns = Int where 1 <= it <= 3
 
-data Sighting { node: NodeId, campaign: Campaign, entry: Entry }
-
 const registers = 32
 const grace = 20
+const clear = Weather { loss: 0, repeats: 0, max_delay: 1, budget: 200 }
 
 fn span(from: Time, length: Length) -> Span { Span { from, until: from + length } }
 
@@ -63,21 +62,72 @@ fn plan_for(
   }
 }
 
+fn Plan.retiring(self, by_node: List<Time?>) -> Plan {
+  Plan { ..self, settings: Settings { ..@settings, retirements: Retirements { by_node } } }
+}
+
+fn cluster_for(plan: Plan, seed: Int = 1) -> Cluster { Cluster.new(plan, random.new(seed)) }
+
+fn Cluster.tick_until(edit self, end: Time) {
+  while @now < end { @tick() }
+}
+
+fn Cluster.ranks(self, id: NodeId, campaigns: [Campaign], start: Time) -> List<Int> {
+  node = @nodes[id] else panic("it's down")
+  node.known.sketch.ranks_since(campaigns, start)
+}
+
+// Each node's entries from `start` on. They prune at different moments, so older ones may differ.
+fn Cluster.entries_since(self, start: Time) -> List<List<Entry>> {
+  @nodes.filter_map(node => node?.known.sketch).map(held => held.entries_since(start, held.whole()))
+}
+
+fn named_by(edit cluster: Cluster, id: NodeId, length: Millis) -> List<Int> {
+  answer = cluster.estimate(id, [0], length) else panic("it's down")
+  answer.gaps.map(gap => Int(gap.node))
+}
+
+// Its entry has the register that the viewer would have in the first campaign.
+data KeptView { node: NodeId, campaign: Campaign, entry: Entry }
+
+// A cluster that's shown random views, and a list of them all.
+type Trial { cluster: Cluster, rng: random.Rng, views: List<KeptView> = [] }
+
+fn Trial.new(plan: Plan, seed: Int) -> Trial {
+  Trial { cluster: Cluster.new(plan, random.stream(seed, 0)), rng: random.stream(seed, 1) }
+}
+
 // Shows up to two viewers to the live nodes, and moves on a millisecond.
-fn busy_tick(edit cluster: Cluster, edit rng: random.Rng, edit views: List<Sighting>) {
-  for _ in 0..rng.below(3) {
-    node = rng.choice(cluster.live_nodes()) else break
-    viewer = u64(rng.below(500))
-    campaign = Campaign(rng.below(cluster.plan.settings.campaigns))
-    cluster.see(node, campaign, viewer)
-    views.push(Sighting { node, campaign, entry: sketch.entry_for(viewer, cluster.now, 5) })
+fn Trial.busy_tick(edit self) {
+  for _ in 0..@rng.below(3) {
+    node = @rng.choice(@cluster.live_nodes()) else break
+    viewer = u64(@rng.below(500))
+    campaign = Campaign(@rng.below(@cluster.plan.settings.campaigns))
+    @cluster.see(node, campaign, viewer)
+    @views.push(KeptView { node, campaign, entry: sketch.entry_for(viewer, @cluster.now, 5) })
   }
 
-  cluster.tick()
+  @cluster.tick()
+}
+
+fn Trial.busy_until(edit self, end: Time) {
+  while @cluster.now < end { @busy_tick() }
+}
+
+// One sketch that was given every view.
+fn Trial.central(self) -> Sketch {
+  var central = Sketch.new(5, @cluster.plan.settings.campaigns)
+  central.merge(@views.map(view => view.entry.in_campaign(view.campaign, 5)))
+  central
+}
+
+fn Trial.central_entries_since(self, start: Time) -> List<Entry> {
+  central = @central()
+  central.entries_since(start, central.whole())
 }
 
 // A plain HyperLogLog sketch.
-fn plain_ranks(views: [Sighting]) -> List<Int> {
+fn plain_ranks(views: [KeptView]) -> List<Int> {
   var ranks = List.filled(registers, 0)
   for view in views {
     ranks[view.entry.register] = max(ranks[view.entry.register], view.entry.mark.rank)
@@ -86,32 +136,23 @@ fn plain_ranks(views: [Sighting]) -> List<Int> {
   ranks
 }
 
-fn Cluster.ranks(self, id: NodeId, campaigns: [Campaign], start: Time) -> List<Int> {
-  node = @nodes[id] else panic("it's down")
-  node.known.sketch.ranks_since(campaigns, start)
-}
-
 // A gap is its node's first, so there's news up to its start, and again at its end.
 fn is_beside(gap: Gap, time: Time) -> Bool { time < gap.from or gap.until == time }
 
-fn check_estimates(
-  edit cluster: Cluster,
-  views: [Sighting],
-  campaigns: [Campaign],
-  length: Millis,
-) {
-  start = max(cluster.now - length, 0)
-  in_window = views.filter(view => campaigns.has(view.campaign) and view.entry.mark.seen >= start)
+fn Trial.check_estimates(edit self, campaigns: [Campaign], length: Millis) {
+  now = @cluster.now
+  start = max(now - length, 0)
+  in_window = @views.filter(view => campaigns.has(view.campaign) and view.entry.mark.seen >= start)
   most = plain_ranks(in_window)
-  for id in cluster.live_nodes() {
-    answer = cluster.estimate(id, campaigns, length) else panic("it's live")
+  for id in @cluster.live_nodes() {
+    answer = @cluster.estimate(id, campaigns, length) else panic("it's live")
     vouched_for = in_window.filter(view => {
-      view.entry.mark.seen < cluster.now - min(grace, (cluster.now - start) / 10)
+      view.entry.mark.seen < now - min(grace, (now - start) / 10)
         and answer.gaps.all(gap => gap.node != view.node or is_beside(gap, view.entry.mark.seen))
     })
 
     least = plain_ranks(vouched_for)
-    for at, rank in cluster.ranks(id, campaigns, start) { expect least[at] <= rank <= most[at] }
+    for at, rank in @cluster.ranks(id, campaigns, start) { expect least[at] <= rank <= most[at] }
     expect count_distinct(least) <= answer.viewers <= count_distinct(most)
   }
 }
@@ -123,18 +164,16 @@ test "whatever fails, no count is inflated, and no view is left out unless its n
   seed: Int,
 ) {
   set_time_limit(120s)
-  var cluster =
-    Cluster.new(plan_for(weather, faults, 200, campaigns: campaigns), random.stream(seed, 0))
-  var rng = random.stream(seed, 1), views = List<Sighting>()
-  while cluster.now < 500 {
-    busy_tick(edit cluster, edit rng, edit views)
-    if cluster.now % 11 == 0 {
-      chosen = List.filled_by(rng.between(1, 3), _ => Campaign(rng.below(campaigns)))
-      check_estimates(edit cluster, views, chosen, rng.between(1, 200))
+  var trial = Trial.new(plan_for(weather, faults, 200, campaigns: campaigns), seed)
+  while trial.cluster.now < 500 {
+    trial.busy_tick()
+    if trial.cluster.now % 11 == 0 {
+      chosen = List.filled_by(trial.rng.between(1, 3), _ => Campaign(trial.rng.below(campaigns)))
+      trial.check_estimates(chosen, trial.rng.between(1, 200))
     }
   }
 
-  expect cluster.network.totals.largest <= weather.budget
+  expect trial.cluster.network.totals.largest <= weather.budget
 }
 
 // Each campaign takes its share of the packets, so the time allowed is for each.
@@ -145,32 +184,15 @@ test "after the faults, the nodes come to hold the same sketch" (
   seed: Int,
 ) {
   set_time_limit(120s)
-  var cluster =
-    Cluster.new(plan_for(weather, faults, 10_000, campaigns: campaigns), random.stream(seed, 0))
-  var rng = random.stream(seed, 1), views = List<Sighting>()
-  while cluster.now < 450 { busy_tick(edit cluster, edit rng, edit views) }
-  while cluster.now < 450 + 1550 * campaigns { cluster.tick() }
+  var trial = Trial.new(plan_for(weather, faults, 10_000, campaigns: campaigns), seed)
+  trial.busy_until(450)
+  trial.cluster.tick_until(450 + 1550 * campaigns)
 
-  sketches = cluster.nodes.filter_map(node => node?.known.sketch)
+  sketches = trial.cluster.nodes.filter_map(node => node?.known.sketch)
   expect sketches.size == 4 and sketches.all(other => other == sketches[0])
 
   // Only a crash loses anything.
-  if faults.all(fault => fault is :split(_, _, _, _)) {
-    var central = sketch.Sketch.new(5, campaigns)
-    central.merge(views.map(view => view.entry.in_campaign(view.campaign, 5)))
-    expect sketches[0] == central
-  }
-}
-
-// Each node's entries from `start` on. They prune at different moments, so older ones may differ.
-fn Cluster.entries_since(self, start: Time) -> List<List<Entry>> {
-  @nodes.filter_map(node => node?.known.sketch).map(held => held.entries_since(start, held.whole()))
-}
-
-fn central_entries_since(views: [Sighting], start: Time) -> List<Entry> {
-  var central = sketch.Sketch.new(5, 3)
-  central.merge(views.map(view => view.entry.in_campaign(view.campaign, 5)))
-  central.entries_since(start, central.whole())
+  if faults.all(fault => fault is :split(_, _, _, _)) { expect sketches[0] == trial.central() }
 }
 
 // The nodes begin to prune just as the faults end, and the last window still has 250 ms of those.
@@ -185,19 +207,18 @@ test "the nodes come to hold the same sketch while they prune it" (
   horizon = 1000 * campaigns
   start = horizon - 250
   plan = plan_for(weather, faults, horizon, horizon - 400, campaigns)
-  var cluster = Cluster.new(plan, random.stream(seed, 0))
-  var rng = random.stream(seed, 1), views = List<Sighting>()
-  while cluster.now < horizon { busy_tick(edit cluster, edit rng, edit views) }
-  while cluster.now < start + horizon { cluster.tick() }
+  var trial = Trial.new(plan, seed)
+  trial.busy_until(horizon)
+  trial.cluster.tick_until(start + horizon)
 
-  held = cluster.entries_since(start)
+  held = trial.cluster.entries_since(start)
   expect held.size == 4 and held.all(other => other == held[0])
   if faults.all(fault => fault is :split(_, _, _, _)) {
-    expect held[0] == central_entries_since(views, start)
+    expect held[0] == trial.central_entries_since(start)
   }
 
   // Each has pruned in its latest round.
-  expect cluster.entries_since(0) == cluster.entries_since(start - 3)
+  expect trial.cluster.entries_since(0) == trial.cluster.entries_since(start - 3)
 }
 
 // A fault may outlast the longest window here, so a bulletin can be dropped when it's half sent.
@@ -207,13 +228,12 @@ test "once the longest window has slid past the faults, each node has the centra
 ) {
   set_time_limit(120s)
   mild = Weather { loss: 10, repeats: 10, max_delay: 2, budget: 64 }
-  var cluster = Cluster.new(plan_for(mild, faults, 120), random.stream(seed, 0))
-  var rng = random.stream(seed, 1), views = List<Sighting>()
-  while cluster.now < 450 { busy_tick(edit cluster, edit rng, edit views) }
-  while cluster.now < 540 { cluster.tick() }
+  var trial = Trial.new(plan_for(mild, faults, 120), seed)
+  trial.busy_until(450)
+  trial.cluster.tick_until(540)
 
-  central = central_entries_since(views, 420)
-  expect cluster.entries_since(420) == List.filled(4, central)
+  central = trial.central_entries_since(420)
+  expect trial.cluster.entries_since(420) == List.filled(4, central)
 }
 
 type Crowd = Int where 2 <= it <= 48
@@ -235,7 +255,7 @@ test "however slow or lossy the network, a crowd agrees in the time for twenty t
     conditions: Conditions { loss, repeats: 5, max_delay },
   }
 
-  var cluster = Cluster.new(plan, random.new(seed)), central = sketch.Sketch.new(9)
+  var cluster = cluster_for(plan, seed), central = Sketch.new(9)
   for viewer in 0..500 * nodes {
     cluster.see(viewer % nodes, 0, u64(viewer))
     central.merge([sketch.entry_for(u64(viewer), 0, 9)])
@@ -267,9 +287,9 @@ test "whatever the budget, nodes that have every view aren't sent one again" (
     }),
   }
 
-  var cluster = Cluster.new(plan, random.new(seed))
+  var cluster = cluster_for(plan, seed)
   for id in 0..live { cluster.see(id, 0, u64(id)) }
-  while cluster.now < 400 { cluster.tick() }
+  cluster.tick_until(400)
 
   for node in cluster.nodes.filter_map(slot => slot) {
     expect node.known.coverage[..live].all(covered => covered.first_missing(0) > 0)
@@ -280,28 +300,21 @@ test "whatever the budget, nodes that have every view aren't sent one again" (
   }
 }
 
-fn named_by(edit cluster: Cluster, id: NodeId, length: Millis) -> List<Int> {
-  answer = cluster.estimate(id, [0], length) else panic("it's down")
-  answer.gaps.map(gap => Int(gap.node))
-}
-
 test "each side of a split names the other until it heals" {
-  calm = Weather { loss: 0, repeats: 0, max_delay: 1, budget: 200 }
-  var cluster = Cluster.new(plan_for(calm, [:split(0, 1, 100, 100)], 1000), random.new(1))
+  var cluster = cluster_for(plan_for(clear, [:split(0, 1, 100, 100)], 1000))
   for (time, by_first, by_last) in [
     (99, List<Int>(), List<Int>()),
     (199, [2, 3], [0, 1]),
     (240, [], []),
   ] {
-    while cluster.now < time { cluster.tick() }
+    cluster.tick_until(time)
     expect named_by(edit cluster, 0, 1000) == by_first
     expect named_by(edit cluster, 3, 1000) == by_last
   }
 }
 
 test "a crash loses what hadn't been passed on, and every node names the hole" {
-  calm = Weather { loss: 0, repeats: 0, max_delay: 1, budget: 200 }
-  var cluster = Cluster.new(plan_for(calm, [:crash(2, 100, 50)], 1000), random.new(1))
+  var cluster = cluster_for(plan_for(clear, [:crash(2, 100, 50)], 1000))
   while cluster.now < 200 {
     expect cluster.live_nodes().has(2) == not (100 <= cluster.now < 150)
     if cluster.now is 50 | 99 | 150 { cluster.see(2, 0, u64(cluster.now)) }
@@ -316,10 +329,8 @@ test "a crash loses what hadn't been passed on, and every node names the hole" {
 }
 
 test "news keeps moving when the sketch changes faster than the budget can carry" {
-  tight = Weather { loss: 0, repeats: 0, max_delay: 1, budget: 64 }
-  plan = plan_for(tight, [], 1000)
-  var cluster =
-    Cluster.new(Plan { ..plan, settings: Settings { ..plan.settings, grace: 150 } }, random.new(1))
+  plan = plan_for(Weather { ..clear, budget: 64 }, [], 1000)
+  var cluster = cluster_for(Plan { ..plan, settings: Settings { ..plan.settings, grace: 150 } })
   while cluster.now < 600 {
     for id in 0..4 {
       for count in 0..5 { cluster.see(id, 0, u64(cluster.now * 100 + id * 10 + count)) }
@@ -331,15 +342,9 @@ test "news keeps moving when the sketch changes faster than the budget can carry
   for id in 0..4 { expect named_by(edit cluster, id, 500).is_empty() }
 }
 
-fn Plan.retiring(self, by_node: List<Time?>) -> Plan {
-  Plan { ..self, settings: Settings { ..@settings, retirements: Retirements { by_node } } }
-}
-
-const clear = Weather { loss: 0, repeats: 0, max_delay: 1, budget: 200 }
-
 test "a node stops at the millisecond that it retires, and no crash's end restarts it" {
   plan = plan_for(clear, [:crash(1, 50, 50), :crash(2, 150, 10)], 1000).retiring([0, 70, 120])
-  var cluster = Cluster.new(plan, random.new(1))
+  var cluster = cluster_for(plan)
   while cluster.now < 200 {
     live: List<NodeId> = if cluster.now < 50 {
       [1, 2, 3]
@@ -356,7 +361,7 @@ test "a node stops at the millisecond that it retires, and no crash's end restar
 
 test "a retired node's view goes to the next node, and is lost if that one is down" {
   plan = plan_for(clear, [:crash(0, 40, 20)], 1000).retiring([none, none, none, 10])
-  var cluster = Cluster.new(plan, random.new(1))
+  var cluster = cluster_for(plan)
   while cluster.now < 100 {
     if cluster.now is 10 | 50 | 70 { cluster.see(3, 0, u64(cluster.now)) }
     cluster.tick()
@@ -375,7 +380,7 @@ test "a retired node's view goes to the next node, and is lost if that one is do
 test "a retired node is named for what it hadn't passed on, until the window has slid past that" {
   plan =
     plan_for(clear, [:split(0, 0, 90, 60), :crash(1, 110, 10)], 1000).retiring([none, none, 100])
-  var cluster = Cluster.new(plan, random.new(1))
+  var cluster = cluster_for(plan)
   while cluster.now < 300 {
     if cluster.now is 50 | 99 { cluster.see(2, 0, u64(cluster.now)) }
     cluster.tick()
@@ -392,30 +397,27 @@ test "a retired node is named for what it hadn't passed on, until the window has
 }
 
 test "the last node sends nothing once the others have retired" {
-  var cluster = Cluster.new(plan_for(clear, [], 1000).retiring([40, none, 50, 30]), random.new(1))
-  while cluster.now < 50 { cluster.tick() }
+  var cluster = cluster_for(plan_for(clear, [], 1000).retiring([40, none, 50, 30]))
+  cluster.tick_until(50)
   sent = cluster.network.totals.sent
-  while cluster.now < 100 { cluster.tick() }
+  cluster.tick_until(100)
   expect sent > 0 and cluster.network.totals.sent == sent
 }
 
 // The smallest ask has room for about eight missing stretches.
-test "once the longest window has slid past them, retired nodes don't slow the others' news" {
+test "once the longest window has slid past them, retired nodes take up no room in packets" {
   plan = Plan {
     settings: Settings { nodes: 40, precision: 5, horizon: 300, grace, budget: 64 },
     interval: 3,
   }
 
-  var cluster = Cluster.new(
-    plan.retiring(List.filled_by(40, id => if id < 2 { none } else { 50 })),
-    random.new(1),
-  )
-  var rng = random.new(2), views = List<Sighting>()
-  while cluster.now < 600 { busy_tick(edit cluster, edit rng, edit views) }
+  times: List<Time?> = List.filled_by(40, id => if id < 2 { none } else { 50 })
+  var trial = Trial.new(plan.retiring(times), 1)
+  trial.busy_until(600)
 
   for id in 0..2 {
-    expect named_by(edit cluster, id, 300).is_empty()
-    sent = cluster.nodes[id]?.peers[1 - id].outgoing else panic("it has answered")
+    expect named_by(edit trial.cluster, id, 300).is_empty()
+    sent = trial.cluster.nodes[id]?.peers[1 - id].outgoing else panic("it has answered")
     bulletin = wire.decode_bulletin(sent.bytes) else panic("it reads back")
     expect bulletin.news.all(item => item.node < 2 and item.span.from >= 590)
   }
@@ -439,19 +441,19 @@ test "whatever fails, a retired node's views are counted or named, but its time 
 ) {
   set_time_limit(120s)
   times = times_of(exits, survivor)
-  var cluster = Cluster.new(plan_for(weather, faults, 200).retiring(times), random.stream(seed, 0))
-  var rng = random.stream(seed, 1), views = List<Sighting>()
-  while cluster.now < 500 {
-    busy_tick(edit cluster, edit rng, edit views)
-    if cluster.now % 11 != 0 { continue }
-    length = rng.between(1, 200)
-    check_estimates(edit cluster, views, [0], length)
-    for id in cluster.live_nodes() {
-      expect cluster.now < (times[id] else 1000)
-      answer = cluster.estimate(id, [0], length) else panic("it's live")
+  var trial = Trial.new(plan_for(weather, faults, 200).retiring(times), seed)
+  while trial.cluster.now < 500 {
+    trial.busy_tick()
+    if trial.cluster.now % 11 != 0 { continue }
+    length = trial.rng.between(1, 200)
+    trial.check_estimates([0], length)
+    for id in trial.cluster.live_nodes() {
+      expect trial.cluster.now < (times[id] else 1000)
+      answer = trial.cluster.estimate(id, [0], length) else panic("it's live")
       for gap in answer.gaps {
-        if times[gap.node] is some(retired) and retired <= cluster.now {
-          expect gap.until is some(until) and cluster.now - length <= gap.from < until <= retired
+        if times[gap.node] is some(retired) and retired <= trial.cluster.now {
+          expect gap.until is some(until)
+            and trial.cluster.now - length <= gap.from < until <= retired
         }
       }
     }
@@ -467,17 +469,15 @@ test "after faults and retirements, the nodes that are left hold the same sketch
 ) {
   set_time_limit(120s)
   times = times_of(exits, survivor)
-  var cluster =
-    Cluster.new(plan_for(weather, faults, 10_000).retiring(times), random.stream(seed, 0))
-  var rng = random.stream(seed, 1), views = List<Sighting>()
-  while cluster.now < 450 { busy_tick(edit cluster, edit rng, edit views) }
-  while cluster.now < 2000 { cluster.tick() }
+  var trial = Trial.new(plan_for(weather, faults, 10_000).retiring(times), seed)
+  trial.busy_until(450)
+  trial.cluster.tick_until(2000)
 
-  held = cluster.entries_since(0)
+  held = trial.cluster.entries_since(0)
   expect held.size == times.count(at => at is none) and held.all(other => other == held[0])
 
   // Nothing is lost once every fault and retirement is over.
-  expect cluster.entries_since(400)[0] == central_entries_since(views, 400)
+  expect trial.cluster.entries_since(400)[0] == trial.central_entries_since(400)
 }
 
 type Leavers = Int where 30 <= it <= 100
@@ -511,13 +511,12 @@ test "however many retire on a slow network, nodes that can reach each other get
 
   times =
     List.filled_by(4 + leavers, id => if id < 4 { none } else { Time(first + spacing * (id - 4)) })
-  var cluster = Cluster.new(plan.retiring(times), random.stream(seed, 0))
-  var rng = random.stream(seed, 1), views = List<Sighting>()
-  while cluster.now < last + 2 * horizon { busy_tick(edit cluster, edit rng, edit views) }
+  var trial = Trial.new(plan.retiring(times), seed)
+  trial.busy_until(last + 2 * horizon)
 
   // They have all of each other's news for the older half of the window, at least.
   for id in 0..3 {
-    answer = cluster.estimate(id, [0], horizon) else panic("it's live")
-    expect answer.gaps.all(gap => gap.node == 3 or gap.from >= cluster.now - horizon / 2)
+    answer = trial.cluster.estimate(id, [0], horizon) else panic("it's live")
+    expect answer.gaps.all(gap => gap.node == 3 or gap.from >= trial.cluster.now - horizon / 2)
   }
 }
