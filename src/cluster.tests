@@ -1,8 +1,8 @@
 // These tests keep every view, and judge the nodes against that list.
 import ./estimate { Gap }
 import ./estimator { count_distinct }
+import ./helpers { retiring }
 import ./network { Split }
-import ./retirements { Retirements }
 import ./sketch { Entry, Sketch }
 import ./wire
 
@@ -60,10 +60,6 @@ fn plan_for(
     },
     crashes,
   }
-}
-
-fn Plan.retiring(self, by_node: List<Time?>) -> Plan {
-  Plan { ..self, settings: Settings { ..@settings, retirements: Retirements { by_node } } }
 }
 
 fn cluster_for(plan: Plan, seed: Int = 1) -> Cluster { Cluster.new(plan, random.new(seed)) }
@@ -343,7 +339,7 @@ test "news keeps moving when the sketch changes faster than the budget can carry
 }
 
 test "a node stops at the millisecond that it retires, and no crash's end restarts it" {
-  plan = plan_for(clear, [:crash(1, 50, 50), :crash(2, 150, 10)], 1000).retiring([0, 70, 120])
+  plan = retiring(plan_for(clear, [:crash(1, 50, 50), :crash(2, 150, 10)], 1000), [0, 70, 120])
   var cluster = cluster_for(plan)
   while cluster.now < 200 {
     live: List<NodeId> = if cluster.now < 50 {
@@ -360,7 +356,7 @@ test "a node stops at the millisecond that it retires, and no crash's end restar
 }
 
 test "a retired node's view goes to the next node, and is lost if that one is down" {
-  plan = plan_for(clear, [:crash(0, 40, 20)], 1000).retiring([none, none, none, 10])
+  plan = retiring(plan_for(clear, [:crash(0, 40, 20)], 1000), [none, none, none, 10])
   var cluster = cluster_for(plan)
   while cluster.now < 100 {
     if cluster.now is 10 | 50 | 70 { cluster.see(3, 0, u64(cluster.now)) }
@@ -379,7 +375,7 @@ test "a retired node's view goes to the next node, and is lost if that one is do
 // Node 0 is cut off when node 2 retires, and node 1 restarts afterward.
 test "a retired node is named for what it hadn't passed on, until the window has slid past that" {
   plan =
-    plan_for(clear, [:split(0, 0, 90, 60), :crash(1, 110, 10)], 1000).retiring([none, none, 100])
+    retiring(plan_for(clear, [:split(0, 0, 90, 60), :crash(1, 110, 10)], 1000), [none, none, 100])
   var cluster = cluster_for(plan)
   while cluster.now < 300 {
     if cluster.now is 50 | 99 { cluster.see(2, 0, u64(cluster.now)) }
@@ -397,7 +393,7 @@ test "a retired node is named for what it hadn't passed on, until the window has
 }
 
 test "the last node sends nothing once the others have retired" {
-  var cluster = cluster_for(plan_for(clear, [], 1000).retiring([40, none, 50, 30]))
+  var cluster = cluster_for(retiring(plan_for(clear, [], 1000), [40, none, 50, 30]))
   cluster.tick_until(50)
   sent = cluster.network.totals.sent
   cluster.tick_until(100)
@@ -412,7 +408,7 @@ test "once the longest window has slid past them, retired nodes take up no room 
   }
 
   times: List<Time?> = List.filled_by(40, id => if id < 2 { none } else { 50 })
-  var trial = Trial.new(plan.retiring(times), 1)
+  var trial = Trial.new(retiring(plan, times), 1)
   trial.busy_until(600)
 
   for id in 0..2 {
@@ -441,7 +437,7 @@ test "whatever fails, a retired node's views are counted or named, but its time 
 ) {
   set_time_limit(120s)
   times = times_of(exits, survivor)
-  var trial = Trial.new(plan_for(weather, faults, 200).retiring(times), seed)
+  var trial = Trial.new(retiring(plan_for(weather, faults, 200), times), seed)
   while trial.cluster.now < 500 {
     trial.busy_tick()
     if trial.cluster.now % 11 != 0 { continue }
@@ -469,7 +465,7 @@ test "after faults and retirements, the nodes that are left hold the same sketch
 ) {
   set_time_limit(120s)
   times = times_of(exits, survivor)
-  var trial = Trial.new(plan_for(weather, faults, 10_000).retiring(times), seed)
+  var trial = Trial.new(retiring(plan_for(weather, faults, 10_000), times), seed)
   trial.busy_until(450)
   trial.cluster.tick_until(2000)
 
@@ -511,7 +507,7 @@ test "however many retire on a slow network, nodes that can reach each other get
 
   times =
     List.filled_by(4 + leavers, id => if id < 4 { none } else { Time(first + spacing * (id - 4)) })
-  var trial = Trial.new(plan.retiring(times), seed)
+  var trial = Trial.new(retiring(plan, times), seed)
   trial.busy_until(last + 2 * horizon)
 
   // They have all of each other's news for the older half of the window, at least.

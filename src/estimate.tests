@@ -1,5 +1,5 @@
-import ./coverage { Span }
-import ./knowledge { Bulletin, News }
+import ./helpers { news }
+import ./knowledge { Bulletin }
 import ./retirements { Retirements }
 
 test recent {
@@ -9,8 +9,6 @@ test recent {
   1000, 4000, 3000   => Window { start: 0, due: 900, end: 1000 }
   0, 4000, 3000      => Window { start: 0, due: 0, end: 0 }
 }
-
-fn news(node: NodeId, from: Time, until: Time) -> News { News { node, span: Span { from, until } } }
 
 // Node 0 is current, 1 went quiet at 80, 2 has a hole from a restart, and 3 was never heard from.
 fn sample() -> Knowledge {

@@ -1,10 +1,9 @@
+import ./helpers { news }
 import ./register { Mark }
 
 fn entry(register: Size, rank: register.Rank, seen: Time) -> Entry {
   Entry { register, mark: Mark { rank, seen } }
 }
-
-fn news(node: NodeId, from: Time, until: Time) -> News { News { node, span: Span { from, until } } }
 
 // Node 1 was restarted, and nothing is known of it from 40 to 60.
 fn sample() -> Knowledge {

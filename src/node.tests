@@ -1,4 +1,5 @@
 import ./estimate { Gap }
+import ./helpers { news }
 import ./register { Mark }
 
 const small = Settings { nodes: 3, precision: 10, horizon: 1000, grace: 50, budget: 64 }
@@ -166,7 +167,7 @@ fn whole_bulletin(sender: NodeId, bulletin: Bulletin) -> List<u8> {
 }
 
 fn ask_with(sender: NodeId, node: NodeId, from: Time) -> List<u8> {
-  lacks: List<News> = [News { node, span: Span { from, until: from + 1 } }]
+  lacks: List<News> = [news(node, from, from + 1)]
   wire.encode_ask(Ask { sender, stamp: 0, received: 0, lacks }, 64)
 }
 
@@ -174,9 +175,7 @@ fn one_entry(register: Size, seen: Time) -> Bulletin {
   Bulletin { entries: [Entry { register, mark: Mark { rank: 1, seen } }] }
 }
 
-fn one_span(node: NodeId, until: Time) -> Bulletin {
-  Bulletin { news: [News { node, span: Span { from: 0, until } }] }
-}
+fn one_span(node: NodeId, until: Time) -> Bulletin { Bulletin { news: [news(node, 0, until)] } }
 
 test "a packet that no peer could have sent changes no answer" {
   (packet, problem) = each(

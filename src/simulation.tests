@@ -1,13 +1,12 @@
 import ./cluster { Crash }
 import ./coverage { Span }
 import ./estimator
+import ./helpers { LogNode, LogTime, Row, log_campaigns, log_nodes, log_of, retiring }
 import ./network { Conditions, Split }
 import ./node { Settings }
 import ./register { Time }
-import ./retirements { Retirements }
 import ./sketch { Campaign }
 import ./traffic { MadeUp, Reach }
-import ./view_log { ViewLog }
 
 const settings = Settings { nodes: 3, precision: 8, horizon: 2000, grace: 200, budget: 400 }
 
@@ -161,17 +160,6 @@ test "a long grace doesn't let a short window be far off and name nobody" {
   }
 }
 
-type Few = Int where 0 <= it < 3
-type Early = Int where 0 <= it < 45
-
-data Row { time: Early, node: Few, campaign: Few, viewer: Tiny }
-
-// One view of each campaign after the run's end gives them their numbers.
-fn log_of(rows: [Row]) -> ViewLog {
-  lines = rows.map(row => "{row.time},{row.node},c{row.campaign},{row.viewer}\n").join("")
-  view_log.parse(lines + "9000,0,c0,1\n9000,0,c1,1\n9000,0,c2,1", 3) catch e { panic("{e}") }
-}
-
 fn plain_count(rows: [Row]) -> F64 {
   var ranks = List.filled(16, 0)
   for row in rows {
@@ -182,13 +170,20 @@ fn plain_count(rows: [Row]) -> F64 {
   estimator.count_distinct(ranks)
 }
 
-// Every combination of three campaigns, with node 2 down for a while.
+// Every combination of the first three campaigns, with node 2 down for a while.
 fn replay_of(rows: [Row], horizon: Millis, grace: Millis, down: Span, seed: Int) -> Scenario {
   combinations: List<List<Campaign>> = [[0], [1], [2], [0, 1], [2, 0], [1, 2], [0, 1, 2]]
   reaches = combinations.map(campaigns => Reach { label: "{campaigns}", campaigns })
   Scenario {
     plan: Plan {
-      settings: Settings { nodes: 3, precision: 4, horizon, grace, budget: 64, campaigns: 3 },
+      settings: Settings {
+        nodes: log_nodes,
+        precision: 4,
+        horizon,
+        grace,
+        budget: 64,
+        campaigns: log_campaigns,
+      },
       interval: 1,
       conditions: Conditions { loss: 10, repeats: 20 },
       crashes: [Crash { node: 2, during: down }],
@@ -197,14 +192,14 @@ fn replay_of(rows: [Row], horizon: Millis, grace: Millis, down: Span, seed: Int)
     duration: 40,
     report_every: 1,
     windows: [horizon, 3],
-    traffic: :logged(Frozen.of(log_of(rows)), reaches),
+    traffic: :logged(log_of(rows), reaches),
   }
 }
 
 test "every combination in a log is counted as a list of all its views would be" (
   rows: List<Row>,
   horizon: Tiny,
-  crashes_at: Early,
+  crashes_at: LogTime,
   seed: Int,
 ) {
   set_time_limit(120s)
@@ -252,13 +247,8 @@ test "once the news is in, each node counts a combination as one campaign, and n
   }
 }
 
-fn Scenario.retiring(self, by_node: List<Time?>) -> Scenario {
-  var changed = copy self
-  changed.plan.settings.retirements = Retirements { by_node }
-  changed
-}
-
-// As the ticket puts it: the next higher node that hasn't retired by then, wrapping round to 0.
+// A retired node's view goes to the next higher one that hasn't retired by then, wrapping round
+// to 0.
 fn passed_on(row: Row, times: [Time?]) -> Row {
   var node = row.node
   while times[node] is some(at) and at <= row.time { node = (node + 1) % 3 }
@@ -267,10 +257,10 @@ fn passed_on(row: Row, times: [Time?]) -> Row {
 
 test "retirements move a log's views to other nodes, and change no total or central count" (
   rows: List<Row>,
-  first: Early,
-  second: Early?,
-  survivor: Few,
-  crashes_at: Early,
+  first: LogTime,
+  second: LogTime?,
+  survivor: LogNode,
+  crashes_at: LogTime,
   seed: Int,
 ) {
   set_time_limit(120s)
@@ -280,11 +270,12 @@ test "retirements move a log's views to other nodes, and change no total or cent
   down = Span { from: crashes_at, until: crashes_at + 5 }
   scenario = replay_of(rows, 12, 0, down, seed)
   moved = replay_of(rows.map(row => passed_on(row, times)), 12, 0, down, seed)
-  var usual = Simulation.new(scenario), retiring = Simulation.new(scenario.retiring(times))
-  for expected in reports_of(moved.retiring(times)) {
-    expect retiring.next_report() == expected
+  plan = retiring(scenario.plan, times)
+  var usual = Simulation.new(scenario), reduced = Simulation.new(Scenario { ..scenario, plan })
+  for expected in reports_of(Scenario { ..moved, plan }) {
+    expect reduced.next_report() == expected
     without = usual.next_report() else panic("the runs are as long")
-    expect retiring.views == usual.views
+    expect reduced.views == usual.views
     expect expected.windows.map(window => (window.exact, window.central))
       == without.windows.map(window => (window.exact, window.central))
 

@@ -1,22 +1,17 @@
+import ./helpers { LogCampaign, Row, log_of }
+
 type Few = Int where 0 <= it < 4
-type Early = Int where 0 <= it < 30
 
-data Row { time: Early, campaign: Few, viewer: Few }
-data Asked { wait: Few, campaigns: List<Few>, length: Few }
-
-// One view of each campaign at the end of the day gives them their numbers.
-fn log_of(rows: [Row]) -> ViewLog {
-  lines = rows.map(row => "{row.time},0,c{row.campaign},{row.viewer}\n")
-    + List.filled_by(4, campaign => "86399999,0,c{campaign},0\n")
-  view_log.parse(lines.join(""), 1) catch e { panic("{e}") }
-}
+data Asked { wait: Few, campaigns: List<LogCampaign>, length: Few }
 
 // A window may be asked for again at once, or not until it has slid past all that it had.
 test "a count has each viewer in the window once, and nobody else" (
-  rows: List<Row>,
+  drawn: List<Row>,
   questions: List<Asked>,
 ) {
-  var tallies = Tallies.new(Frozen.of(log_of(rows))), now = 0
+  // With only four viewers, most of them have several views in a window.
+  rows = drawn.map(row => Row { ..row, viewer: row.viewer % 4 })
+  var tallies = Tallies.new(log_of(rows)), now = 0
   for _ in 0..4 {
     for asked in questions {
       now += asked.wait
