@@ -1,8 +1,7 @@
 #!/bin/sh
 # Replays a log of a million lines and 64 campaigns through the built program.
 set -e
-
-fail() { echo "failed: $1"; exit 1; }
+. "$(dirname "$0")/helpers.sh"
 
 # An hour of views, in no order. The same viewers see many campaigns.
 awk 'BEGIN {
@@ -10,7 +9,7 @@ awk 'BEGIN {
     printf "%d,%d,c%d,%d\n", i * 7919 % 3600000, i % 5, i % 1009 % 64, i * 31 % 50021
 }' > views.csv
 
-# This takes under ten seconds. It took two minutes when every round went through every register.
+# This takes about ten seconds. It misses the limit if rounds don't skip the idle registers.
 timeout 60 "$PROGRAM" --log views.csv > out || fail "the replay was slow, or didn't work"
 grep -q '^1,000,000 views' out || fail "not every view was played"
 [ "$(grep -c ', last 20s  *exact' out)" = $((64 * 120)) ] || fail "not every campaign was reported"

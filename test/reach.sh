@@ -1,8 +1,7 @@
 #!/bin/sh
 # Checks that a combined reach takes at most twice the time of a run without one.
 set -e
-
-fail() { echo "failed: $1"; exit 1; }
+. "$(dirname "$0")/helpers.sh"
 
 # Replays views.csv into out with a report each second, and prints the processor time that it took.
 seconds() {

@@ -1,12 +1,7 @@
 #!/bin/sh
 # Runs the built program at full size, and checks its summary.
 set -e
-
-# Prints a column of the summary's row with this title: 1 is the count, 2 the mean error and 3 the
-# worst error.
-summary() { sed -n "s/^  $1  *//p" out | tr -d ',%' | awk "{ print \$$2 }"; }
-largest_packet() { sed -n 's/.*the largest had \(.*\)\./\1/p' out | tr -d ,; }
-check() { awk "BEGIN { exit !($1) }" || { echo "failed: $1"; cat out; exit 1; }; }
+. "$(dirname "$0")/helpers.sh"
 
 # With the usual split and crash, the estimates that are far off are the ones that name a node.
 for seed in 1 2 3; do
