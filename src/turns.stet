@@ -11,7 +11,8 @@ import ./retirements { Retirements }
 const first_asks = 3
 
 pub type Turns {
-  own_id: NodeId,
+  // Whether each node takes turns. This one doesn't, and nor does one that has retired.
+  is_peer: List<Bool>,
   // The peers that have yet to have a turn, from a shuffled list of them all.
   waiting: List<NodeId> = [],
   // How many more asks each node may leave unanswered.
@@ -19,11 +20,15 @@ pub type Turns {
   // How many asks a part earns its sender. Nodes aren't told how slow or lossy the network is, so
   // this doubles when it turns out to be too few, and creeps back down as bulletins get through.
   patience: Size = first_asks,
-  // Whether a part has arrived since the last whole bulletin, in this turn.
+  // Whether a bulletin is half fetched, so that running out of asks would show that they were too
+  // few. A part sets it. A whole bulletin, a new turn or canceling a retired peer's asks clears it.
   is_midway: Bool = false,
   rng: random.Rng,
   silence: ProofOnly<Silence> = proof_only(Silence { current: 0, longest: 0 }),
 }
+  claim @asks_left.size == @is_peer.size <= 256
+  claim every peer in @waiting { peer < @is_peer.size and @is_peer[peer] }
+
   // No peer can hold up the others for more than twice as many asks as have ever really gone
   // unanswered in a row.
   claim @patience <= max(first_asks, 2 * @silence.longest)
@@ -45,30 +50,19 @@ spec fn Silence.after_ask(self) -> Silence {
 spec fn Silence.after_part(self) -> Silence { Silence { ..self, current: 0 } }
 
 pub fn Turns.new(own_id: NodeId, nodes: NodeCount, take rng: random.Rng) -> Turns {
-  Turns { own_id, asks_left: List.filled(nodes, 0), rng }
+  Turns {
+    is_peer: List.filled_by(nodes, id => id != own_id),
+    asks_left: List.filled(nodes, 0),
+    rng,
+  }
 }
 
 // The peer for this round's ask, or none if there are no peers left.
 pub fn Turns.next(edit self, retirements: Retirements, now: Time) -> NodeId? {
   claim if result is some(peer) { not retirements.has_retired(peer, now) }
 
-  // Once isn't enough, since a part that was on its way earns a retired peer more asks.
-  for peer in 0..retirements.by_node.size {
-    invariant every earlier in 0..min(peer, 256) {
-      if earlier < @asks_left.size and retirements.has_retired(earlier, now) {
-        @asks_left[earlier] == 0
-      }
-    }
-
-    if retirements.has_retired(peer, now) and @asks_left[peer] > 0 {
-      @asks_left[peer] = 0
-
-      // Its asks were never used up, so they haven't turned out to be too few.
-      @is_midway = false
-    }
-  }
-
-  if @asks_left.all(left => left == 0) { @begin_turn(retirements, now) }
+  @drop_retired(retirements, now)
+  if @asks_left.all(left => left == 0) { @begin_turn() }
   peer = @asks_left.find_max_by(left => left) else panic("there's a node")
   if @asks_left[peer] == 0 { return none }
   @asks_left[peer] -= 1
@@ -90,29 +84,48 @@ pub fn Turns.got_bulletin(edit self, peer: NodeId) {
   @silence = proof_only(@silence.after_part())
 }
 
-// An unfinished transfer is kept, and resumes on that peer's next turn.
-fn Turns.begin_turn(edit self, retirements: Retirements, now: Time) {
-  proved require every left in @asks_left { left == 0 }
-  claim @asks_left.size == old @asks_left.size
-  claim every peer in 0..min(@asks_left.size, 256) {
-    if retirements.has_retired(peer, now) { @asks_left[peer] == (old @asks_left)[peer] }
+// This is needed in every round, and not just when a node retires, since a part that it had already
+// sent may arrive later, and earn it more asks.
+fn Turns.drop_retired(edit self, retirements: Retirements, now: Time) {
+  claim every peer, left in @asks_left {
+    if retirements.has_retired(peer, now) { left == 0 and not @is_peer[peer] }
   }
+
+  for peer in 0..retirements.by_node.size {
+    if retirements.has_retired(peer, now) { @drop_peer(peer) }
+  }
+}
+
+// The peer gets no more turns, and any asks that it has left are canceled.
+fn Turns.drop_peer(edit self, peer: NodeId) {
+  if @is_peer[peer] {
+    @is_peer[peer] = false
+    @waiting.retain(other => other != peer)
+  }
+
+  if @asks_left[peer] > 0 {
+    @asks_left[peer] = 0
+
+    // They were never used up, so they haven't turned out to be too few.
+    @is_midway = false
+  }
+}
+
+// An unfinished transfer is kept, and resumes on that peer's next turn.
+fn Turns.begin_turn(edit self) {
+  proved require every left in @asks_left { left == 0 }
+  claim @is_peer == old @is_peer
+  claim every peer, left in @asks_left { left == 0 or @is_peer[peer] }
 
   if @is_midway { @patience *= 2 }
   @is_midway = false
-  @waiting.retain(peer => not retirements.has_retired(peer, now))
-  if @waiting.is_empty() { @shuffle_peers(retirements, now) }
+  if @waiting.is_empty() { @shuffle_peers() }
   if @waiting.pop() is some(peer) { @asks_left[peer] = first_asks }
 }
 
-fn Turns.shuffle_peers(edit self, retirements: Retirements, now: Time) {
-  claim @asks_left == old @asks_left
-  claim every peer in @waiting {
-    (old @waiting).has(peer) or not retirements.has_retired(peer, now)
-  }
-
-  for peer in 0..@asks_left.size {
-    if peer != @own_id and not retirements.has_retired(peer, now) { @waiting.push(peer) }
+fn Turns.shuffle_peers(edit self) {
+  for peer, is_peer in @is_peer {
+    if is_peer { @waiting.push(peer) }
   }
 
   @rng.shuffle(edit @waiting)
