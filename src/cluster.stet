@@ -86,6 +86,10 @@ pub fn Cluster.live_nodes(self) -> List<NodeId> {
   live
 }
 
+pub fn Cluster.has_retired(self, id: NodeId) -> Bool {
+  @plan.settings.retirements.has_retired(id, @now)
+}
+
 // A view that's meant for a retired node goes to another. One at a node that's down still happens,
 // but no node has it.
 pub fn Cluster.see(edit self, meant_for: NodeId, campaign: Campaign, viewer: u64) {

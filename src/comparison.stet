@@ -8,6 +8,9 @@ import ./register { Time }
 import ./sketch { Sketch }
 import ./traffic { Reach }
 
+// What a node has to say for a window. One that retires while it's down is retired from then on.
+pub type NodeState = up(Estimate) | down | retired
+
 // The counts of one reach in one window.
 pub data Comparison {
   label: Text? = none,
@@ -15,10 +18,10 @@ pub data Comparison {
   exact: Int,
   // The estimate of one sketch that was given every view, which has no error from gossip.
   central: F64,
-  by_node: List<Estimate?>,  // It's none for a node that's down or has retired.
+  by_node: List<NodeState>,
 }
 
-pub data Report { at: Time, windows: List<Comparison>, retired: List<NodeId> = [] }
+pub data Report { at: Time, windows: List<Comparison> }
 
 // The window is the `length` before the cluster's current millisecond.
 pub fn of(
@@ -28,13 +31,8 @@ pub fn of(
   reach: Reach,
   length: Millis,
 ) -> Comparison {
-  var by_node = List<Estimate?>()
-  for id in 0..cluster.nodes.size {
-    // allow(slow-guard): checking the campaigns costs less than counting them
-    by_node.push(cluster.estimate(id, reach.campaigns, length) catch _ {
-      panic("every window is within the horizon")
-    })
-  }
+  var by_node = List<NodeState>()
+  for id in 0..cluster.nodes.size { by_node.push(state_of(edit cluster, id, reach, length)) }
 
   // allow(slow-guard): checking the campaigns costs less than counting them
   ranks = central.ranks_since(reach.campaigns, max(cluster.now - length, 0))
@@ -45,4 +43,13 @@ pub fn of(
     central: estimator.count_distinct(ranks),
     by_node,
   }
+}
+
+fn state_of(edit cluster: Cluster, id: NodeId, reach: Reach, length: Millis) -> NodeState {
+  if cluster.has_retired(id) { return :retired }
+  answer = cluster.estimate(id, reach.campaigns, length) catch _ {
+    panic("every window is within the horizon")
+  }
+
+  :up(answer else return :down)
 }

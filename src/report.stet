@@ -2,11 +2,10 @@
 import time
 import unicode
 import ./cluster { Crash }
-import ./comparison { Comparison, Report }
+import ./comparison { Comparison, NodeState, Report }
 import ./coverage { Span }
-import ./estimate { Estimate, Gap, Millis }
+import ./estimate { Gap, Millis }
 import ./estimator
-import ./knowledge { NodeId }
 import ./retirements { Retirements }
 import ./simulation { Scenario, Simulation }
 
@@ -57,9 +56,7 @@ pub fn comparisons(report: Report) -> Text {
   for window in report.windows {
     rows.push(["  {title(window)}", "exact", window.exact.with_commas()])
     rows.push(count_row("central", window.central, window.exact))
-    for id, answer in window.by_node {
-      rows.push(node_row("node {id}", answer, report.retired.has(NodeId(id)), window.exact))
-    }
+    for id, state in window.by_node { rows.push(node_row("node {id}", state, window.exact)) }
   }
 
   unicode.format_table(rows, [:left, :left, :right, :right, :left])
@@ -70,11 +67,16 @@ fn title(window: Comparison) -> Text {
   if window.label is some(label) { "{label}, {last}" } else { last }
 }
 
-fn node_row(name: Str, answer: Estimate?, has_retired: Bool, exact: Int) -> List<Text> {
-  estimate = answer else return ["", name, if has_retired { "retired" } else { "down" }]
-  var row = count_row(name, estimate.viewers, exact)
-  if not estimate.gaps.is_empty() { row.push(estimate.gaps.map(describe).join(", ")) }
-  row
+fn node_row(name: Str, state: NodeState, exact: Int) -> List<Text> {
+  match state {
+    :up(estimate) => {
+      var row = count_row(name, estimate.viewers, exact)
+      if not estimate.gaps.is_empty() { row.push(estimate.gaps.map(describe).join(", ")) }
+      row
+    }
+    :down => ["", name, "down"]
+    :retired => ["", name, "retired"]
+  }
 }
 
 fn count_row(name: Str, viewers: F64, exact: Int) -> List<Text> {
@@ -96,15 +98,15 @@ pub fn csv_lines(report: Report) -> Text {
     start = "{report.at},{window.length},{window.label else ""}"
     lines.add("{start},exact,{window.exact},\n")
     lines.add("{start},central,{whole(window.central)},\n")
-    for id, answer in window.by_node { lines.add("{start},{id},{csv_answer(answer)}\n") }
+    for id, state in window.by_node { lines.add("{start},{id},{csv_answer(state)}\n") }
   }
 
   lines
 }
 
 // The viewers and the named nodes, which are both empty for a node that's down or has retired.
-fn csv_answer(answer: Estimate?) -> Text {
-  estimate = answer else return ","
+fn csv_answer(state: NodeState) -> Text {
+  :up(estimate) = state else return ","
   named = estimate.gaps.map(gap => "{gap.node}").join(" ")
   "{whole(estimate.viewers)},{named}"
 }
@@ -145,8 +147,8 @@ pub fn Summary.new() -> Summary { Summary {} }
 
 pub fn Summary.add(edit self, window: Comparison) {
   if relative_error(window.central, window.exact) is some(error) { @central.add(error) }
-  for answer in window.by_node {
-    estimate = answer else continue
+  for state in window.by_node {
+    :up(estimate) = state else continue
     error = relative_error(estimate.viewers, window.exact) else continue
     if estimate.gaps.is_empty() { @covered.add(error) } else { @stale.add(error) }
   }

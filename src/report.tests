@@ -1,5 +1,7 @@
 import random
 import ./cluster { Cluster, Plan }
+import ./estimate { Estimate }
+import ./knowledge { NodeId }
 import ./node { Settings }
 import ./register { Time }
 import ./sketch
@@ -29,7 +31,12 @@ fn sample() -> Comparison {
     length: 20_000,
     exact: 2000,
     central: 2040.4,
-    by_node: [Estimate { viewers: 2019.6, gaps: [] }, Estimate { viewers: 1500.0, gaps }, none],
+    by_node: [
+      :up(Estimate { viewers: 2019.6, gaps: [] }),
+      :up(Estimate { viewers: 1500.0, gaps }),
+      :down,
+      :retired,
+    ],
   }
 }
 
@@ -41,6 +48,7 @@ test "a report has each node's estimate, and the nodes that it names" {
     "            node 0     2,020   +1.0%",
     "            node 1     1,500  -25.0%  node 0 since 45.2s, node 2 from 50s to 55s",
     "            node 2      down",
+    "            node 3   retired",
   ]
 }
 
@@ -50,7 +58,7 @@ test "the summary keeps apart the estimates that name a node, and skips empty wi
   summary.add(Comparison {
     ..sample(),
     central: 1920.0,
-    by_node: [Estimate { viewers: 1940.0, gaps: [] }],
+    by_node: [:up(Estimate { viewers: 1940.0, gaps: [] })],
   })
 
   summary.add(Comparison { ..sample(), exact: 0 })
@@ -83,7 +91,7 @@ test "any ranks are reported as the nearest count that isn't above the largest" 
     length: 1,
     exact,
     central: viewers,
-    by_node: [Estimate { viewers, gaps: [] }],
+    by_node: [:up(Estimate { viewers, gaps: [] })],
   }
 
   report = Report { at: 1, windows: [window] }

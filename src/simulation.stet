@@ -55,7 +55,7 @@ pub fn Simulation.next_report(edit self) -> Report? {
     }
   }
 
-  Report { at, windows, retired: @scenario.plan.settings.retirements.retired_by(at) }
+  Report { at, windows }
 }
 
 fn Simulation.show(edit self, view: NewView) {

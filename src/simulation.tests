@@ -1,5 +1,6 @@
 import ./cluster { Crash }
 import ./coverage { Span }
+import ./estimate { Estimate }
 import ./estimator
 import ./helpers { LogNode, LogTime, Row, log_campaigns, log_nodes, log_of, retiring }
 import ./network { Conditions, Split }
@@ -25,6 +26,11 @@ fn reports_of(scenario: Scenario) -> List<Report> {
   var simulation = Simulation.new(scenario), reports = List<Report>()
   while simulation.next_report() is some(report) { reports.push(report) }
   reports
+}
+
+// Those of the nodes that are up.
+fn estimates_in(window: Comparison) -> List<Estimate> {
+  window.by_node.filter_map(state => if state is :up(estimate) { estimate } else { none })
 }
 
 test "the exact count is of the views in the window, when no viewer comes twice" {
@@ -102,7 +108,7 @@ test "a small audience is counted once, however often it comes back" {
   for report in reports_of(scenario) {
     for window in report.windows {
       expect window.exact == 4
-      expect window.by_node.all(answer => answer?.viewers.round() == 4.0)
+      expect window.by_node.all(state => state is :up(answer) and answer.viewers.round() == 4.0)
     }
   }
 }
@@ -123,7 +129,7 @@ test "an estimate that names nobody is close, through losses, a split and a rest
   var unqualified = 0, far_off = 0
   for report in reports_of(Scenario { ..scenario_for(plan), seed: each(1..=5) }) {
     for window in report.windows {
-      for answer in window.by_node.filter_map(by_node => by_node) {
+      for answer in estimates_in(window) {
         error = (answer.viewers / F64(window.exact) - 1.0).abs()
         if answer.gaps.is_empty() {
           unqualified += 1
@@ -146,7 +152,7 @@ test "there are no views while every node is down" {
   }
 
   expect reports_of(scenario_for(plan))[0].windows[0]
-    == Comparison { length: 1000, exact: 0, central: 0.0, by_node: [none] }
+    == Comparison { length: 1000, exact: 0, central: 0.0, by_node: [:down] }
 }
 
 test "a long grace doesn't let a short window be far off and name nobody" {
@@ -154,7 +160,7 @@ test "a long grace doesn't let a short window be far off and name nobody" {
   scenario = Scenario { ..scenario_for(plan), windows: [600], report_every: 250 }
   for report in reports_of(scenario) {
     window = report.windows[0]
-    for answer in window.by_node.filter_map(by_node => by_node) {
+    for answer in estimates_in(window) {
       expect not answer.gaps.is_empty() or answer.viewers > 0.85 * window.central
     }
   }
@@ -221,7 +227,7 @@ test "every combination in a log is counted as a list of all its views would be"
 
       // No node has a view that came to one that was down.
       most = plain_count(counted.filter(row => row.node != 2 or not down.has(row.time)))
-      expect window.by_node.all(answer => (answer?.viewers else 0.0) <= most)
+      expect estimates_in(window).all(answer => answer.viewers <= most)
     }
   }
 }
@@ -240,9 +246,10 @@ test "once the news is in, each node counts a combination as one campaign, and n
       reach.campaigns.has(row.campaign) and (row.node != 2 or not down.has(row.time))
     })
 
-    for answer in windows[2 * at].by_node {
-      expect answer?.viewers == plain_count(had)
-      expect answer?.gaps.map(gap => Int(gap.node)) == if is_in_window { [2] } else { List<Int>() }
+    for state in windows[2 * at].by_node {
+      :up(answer) = state else panic("every node is up by now")
+      expect answer.viewers == plain_count(had)
+      expect answer.gaps.map(gap => Int(gap.node)) == if is_in_window { [2] } else { List<Int>() }
     }
   }
 }
@@ -280,6 +287,6 @@ test "retirements move a log's views to other nodes, and change no total or cent
       == without.windows.map(window => (window.exact, window.central))
 
     // Until a node retires, the plan makes no difference at all.
-    if expected.retired.is_empty() { expect expected == without }
+    if not times.any(time => time is some(at) and at <= expected.at) { expect expected == without }
   }
 }
