@@ -3,7 +3,7 @@ import ./estimate { Gap }
 import ./estimator { count_distinct }
 import ./helpers { retiring }
 import ./network { Split }
-import ./sketch { Entry, Sketch }
+import ./sketch { Entry, Sketch, whole }
 import ./wire
 
 type SmallId = Int where 0 <= it < 4
@@ -75,7 +75,7 @@ fn Cluster.ranks(self, id: NodeId, campaigns: [Campaign], start: Time) -> List<I
 
 // Each node's entries from `start` on. They prune at different moments, so older ones may differ.
 fn Cluster.entries_since(self, start: Time) -> List<List<Entry>> {
-  @nodes.filter_map(node => node?.known.sketch).map(held => held.entries_since(start, held.whole()))
+  @nodes.filter_map(node => node?.known.sketch).map(held => held.entries_since(start, whole(held)))
 }
 
 fn named_by(edit cluster: Cluster, id: NodeId, length: Millis) -> List<Int> {
@@ -119,7 +119,7 @@ fn Trial.central(self) -> Sketch {
 
 fn Trial.central_entries_since(self, start: Time) -> List<Entry> {
   central = @central()
-  central.entries_since(start, central.whole())
+  central.entries_since(start, whole(central))
 }
 
 // A plain HyperLogLog sketch.

@@ -1,5 +1,5 @@
 import ./register { Mark }
-import ./sketch { Campaign }
+import ./sketch { Campaign, entry_count, whole }
 
 type Step = merge(campaign: Campaign, viewer: u8, seen: u8) | forget(start: u8) | list(start: u8)
 
@@ -14,12 +14,12 @@ test "skipping blocks gives what going through every register does" (steps: List
         index.merge(edit indexed, [entry])
       }
       :forget(start) => {
-        plain.forget_before(start, plain.whole())
+        plain.forget_before(start, whole(plain))
         index.forget_before(edit indexed, start)
         expect indexed == plain
       }
       :list(start) =>
-        expect index.entries_since(indexed, start) == plain.entries_since(start, plain.whole())
+        expect index.entries_since(indexed, start) == plain.entries_since(start, whole(plain))
     }
   }
 }
@@ -36,5 +36,5 @@ test "an entry is listed and kept up to its own millisecond, at either edge of a
   expect index.entries_since(held, 5) == [entry] and index.entries_since(held, 6).is_empty()
 
   index.forget_before(edit held, 6)
-  expect held.entry_count() == 0
+  expect entry_count(held) == 0
 }

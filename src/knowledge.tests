@@ -1,5 +1,6 @@
 import ./helpers { news }
 import ./register { Mark }
+import ./sketch { entry_count }
 
 fn entry(register: Size, rank: register.Rank, seen: Time) -> Entry {
   Entry { register, mark: Mark { rank, seen } }
@@ -62,7 +63,7 @@ test "an old hole is filled even if the peer's latest news is fresh" {
 test "what a peer has pruned isn't sent again" {
   var peer = sample()
   peer.forget_before(50)
-  expect peer.sketch.entry_count() == 2
+  expect entry_count(peer.sketch) == 2
   expect sample().changes_for(lacks_of(peer.news_since(0)), 50) == Bulletin {}
 }
 

@@ -1,6 +1,7 @@
 import ./estimate { Gap }
 import ./helpers { news }
 import ./register { Mark }
+import ./sketch { entry_count }
 
 const small = Settings { nodes: 3, precision: 10, horizon: 1000, grace: 50, budget: 64 }
 
@@ -96,7 +97,7 @@ test "a view lasts for just as long as the longest window" {
   expect node.estimate([0], 1000, 1005).viewers.round() == 1.0
   expect node.estimate([0], 1001, 1005) fails WindowTooLong {}
   _ = node.round(1006)
-  expect node.known.sketch.entry_count() == 0
+  expect entry_count(node.known.sketch) == 0
 }
 
 // Node 0's answer to an ask from node 1, which knows nothing and has the start of one bulletin.
@@ -142,7 +143,7 @@ test "a half-sent bulletin that's older than the longest window is replaced" {
   var nodes = cluster()
   for viewer in 0..200 { nodes[0].see(0, u64(viewer), 5) }
   gossip(edit nodes, [0, 1], 10, 14)
-  expect nodes[1].peers[0].incoming.received > 0 and nodes[1].known.sketch.entry_count() == 0
+  expect nodes[1].peers[0].incoming.received > 0 and entry_count(nodes[1].known.sketch) == 0
 
   nodes[0].see(0, 7, 1500)
   gossip(edit nodes, [0, 1], 2000, 2005)

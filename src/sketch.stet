@@ -7,7 +7,7 @@
 part proofs/sketch
 
 import splitmix
-import ./register { Mark, Rank, Register, Time }
+import ./register { Mark, Register, Time }
 
 // A sketch has 2^precision registers for each campaign.
 pub type Precision = Int where 4 <= it <= 16
@@ -70,10 +70,6 @@ pub fn Sketch.new(precision: Precision, campaigns: CampaignCount = 1) -> Sketch 
 pub spec fn Sketch.reflects(self, entry: Entry) -> Bool {
   entry.register < @registers.size and @registers[entry.register].reflects(entry.mark)
 }
-
-pub fn Sketch.whole(self) -> Range { Range { from: 0, until: @registers.size } }
-
-pub fn Sketch.entry_count(self) -> Int { @registers.sum(register => register.marks.size) }
 
 pub fn Sketch.merge(edit self, entries: [Entry]) {
   require every entry in entries { entry.register < @registers.size }

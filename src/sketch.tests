@@ -1,5 +1,9 @@
 import random
 
+pub fn whole(sketch: Sketch) -> Range { Range { from: 0, until: sketch.registers.size } }
+
+pub fn entry_count(sketch: Sketch) -> Int { sketch.registers.sum(register => register.marks.size) }
+
 fn entries_for(views: [(u8, u8)]) -> List<Entry> {
   views.map(((viewer, seen)) => entry_for(viewer, seen, 4))
 }
@@ -32,13 +36,13 @@ test "a window has the ranks of a plain HyperLogLog" (views: List<(u8, u8)>, sta
   }
 
   full = merged(Sketch.new(4), entries)
-  expect pruned(full, start, full.whole()).ranks_since([0], start) == expected
+  expect pruned(full, start, whole(full)).ranks_since([0], start) == expected
 }
 
 test "a sketch of many viewers stays small" {
   var sketch = Sketch.new(6)
   for viewer in 0..50_000 { sketch.merge([entry_for(u64(viewer), viewer, 6)]) }
-  expect 64 <= sketch.entry_count() <= 64 * 8
+  expect 64 <= entry_count(sketch) <= 64 * 8
 }
 
 type OneOfThree = Int where 0 <= it < 3
