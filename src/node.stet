@@ -2,6 +2,8 @@
 // packets to send. It saves nothing, so a restart is just a new Node.
 //
 // In each round it asks one peer for what it lacks, and turns.stet says which.
+part proofs/node
+
 import random
 import ./coverage { Span }
 import ./estimate { Estimate, Millis }
@@ -82,24 +84,6 @@ pub type Node {
     }
   }
 
-// The earliest stamp that a new bulletin for this peer could have.
-pub spec fn Node.first_free_stamp(self, to: Int) -> Int {
-  max(@now, 1 + (@peers.get(to)?.outgoing?.stamp else @started))
-}
-
-// Whether all that the node holds is true to these views, which are all that there have been. Its
-// own news is about to cover the current millisecond, so it has to be holding its views from that.
-pub spec fn Node.is_true_to(self, views: Views) -> Bool {
-  @known.is_true_to(views)
-    and (every entry in @pending { knowledge.is_real(entry, views) })
-    and (every view in views.list {
-      view.node != @id or view.entry.mark.seen < @now or @pending.has(view.entry)
-    })
-    and every peer in @peers {
-      peer.outgoing is not some(outgoing) or outgoing.is_true_to(views)
-    }
-}
-
 // A restart has to take at least a millisecond.
 pub fn Node.new(id: NodeId, settings: Settings, now: Time) -> Node {
   require id < settings.nodes
@@ -142,21 +126,6 @@ pub fn Node.see(edit self, campaign: Campaign, viewer: u64, now: Time) {
   @advance(now)
   entry = sketch.entry_for(viewer, now, @settings.precision)
   @pending.push(entry.in_campaign(campaign, @settings.precision))
-}
-
-fn after_seeing(node: Node, campaign: Campaign, viewer: u64, now: Time) -> Node {
-  var after = copy node
-  after.see(campaign, viewer, now)
-  after
-}
-
-// A node keeps nothing of a campaign's viewer but a register and a rank, so no packet can say more.
-pub proof fn only_the_pattern_is_kept(node: Node, campaign: Campaign, a: u64, b: u64, now: Time) {
-  require sketch.entry_for(a, now, node.settings.precision)
-    == sketch.entry_for(b, now, node.settings.precision)
-  claim if after_seeing(node, campaign, a, now) returns first {
-    if after_seeing(node, campaign, b, now) returns second { identical(first, second) }
-  }
 }
 
 // How many different viewers all the nodes had of any of these campaigns, in the `length` before
@@ -212,14 +181,6 @@ pub fn Node.estimate(edit self, campaigns: [Campaign], length: Millis, now: Time
   estimate.of(@known, campaigns, estimate.recent(now, length, @settings.grace))
 }
 
-// Whether nothing has changed, except that some bulletins for peers may have been dropped.
-pub spec fn keeps_transfers(before: [Peer], after: [Peer]) -> Bool {
-  after.size == before.size and every id, peer in after {
-    peer.incoming == before[id].incoming
-      and (peer.outgoing is none or peer.outgoing == before[id].outgoing)
-  }
-}
-
 // One round of gossip. There's no packet if the node has no peers left.
 pub fn Node.round(edit self, now: Time) -> Packet? {
   require not @settings.retirements.has_retired(@id, now)
@@ -246,23 +207,6 @@ pub fn Node.round(edit self, now: Time) -> Packet? {
   ask = Ask { sender: @id, stamp: incoming.stamp, received: incoming.received, lacks: @lacks() }
 
   Packet { to, bytes: wire.encode_ask(ask, @settings.budget) }
-}
-
-// Whether the part, and any that it follows, are from one bulletin that's true to the views. A part
-// from an unknown node does no harm, since it's refused.
-pub spec fn Node.can_trust(self, part: Part, views: Views) -> Bool {
-  part.sender >= @peers.size or any sent: Outgoing {
-    sent.is_true_to(views) and @peers[part.sender].incoming.is_getting(sent, part)
-  }
-}
-
-// Whether the node keeps a bulletin for the packet's receiver, and any part in it is from that.
-pub spec fn Node.is_sending(self, packet: Packet) -> Bool {
-  packet.to < @peers.size
-    and @peers[packet.to].outgoing is some(outgoing)
-    and if wire.decode_message(packet.bytes) is some(:part(part)) {
-      (part.sender, part.stamp) == (@id, outgoing.stamp) and part.is_from(outgoing.bytes)
-    }
 }
 
 // Returns the answer, if there is one.

@@ -3,6 +3,7 @@
 // A plain HyperLogLog register keeps the rarest bit pattern that it has ever seen. To answer for
 // any recent window, this one keeps each pattern that is the rarest since some time. Those form a
 // staircase, on which each step is rarer and older than the next.
+part proofs/register
 
 // Milliseconds on the clock that the nodes share.
 pub type Time = Size
@@ -63,19 +64,4 @@ pub fn Register.rank_since(self, start: Time) -> Int {
 
   mark = @marks.first_where(kept => kept.seen >= start) else return 0
   mark.rank
-}
-
-// There's only one staircase for a given set of marks.
-pub proof fn same_reflections_are_equal(a: Register, b: Register) {
-  require every probe: Mark { a.reflects(probe) == b.reflects(probe) }
-  claim a == b
-
-  // Each mark is outdone by one of the other's, which can only be itself.
-  prove every mark in a.marks { a.reflects(mark) and b.marks.has(mark) }
-
-  // The same goes the other way around.
-  prove every mark in b.marks { b.reflects(mark) and a.marks.has(mark) }
-
-  // And both are in order of rank.
-  same_members_sorted(a.marks, b.marks, (x, y) => x.rank > y.rank)
 }

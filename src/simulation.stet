@@ -1,4 +1,6 @@
 // Plays the traffic to a cluster, and stops whenever a report is due.
+part proofs/simulation
+
 import random
 import ./cluster { Cluster, Plan }
 import ./comparison { Comparison, Report }
@@ -65,23 +67,4 @@ fn Simulation.show(edit self, view: NewView) {
   @exact.see(view.campaign, view.viewer, now)
   entry = sketch.entry_for(view.viewer, now, precision)
   @central.merge([entry.in_campaign(view.campaign, precision)])
-}
-
-fn after_showing(simulation: Simulation, view: NewView) -> Simulation {
-  var after = copy simulation
-  after.show(view)
-  after
-}
-
-spec fn counts_alike(a: Simulation, b: Simulation) -> Bool {
-  a.views == b.views and identical(a.exact, b.exact) and identical(a.central, b.central)
-}
-
-// A view adds the same to the total, and to the exact and central counts, whoever has retired.
-pub proof fn retirements_change_no_count(a: Simulation, b: Simulation, view: NewView) {
-  require counts_alike(a, b) and a.cluster.now == b.cluster.now
-  require a.scenario.plan.settings.precision == b.scenario.plan.settings.precision
-  claim if after_showing(a, view) returns first {
-    if after_showing(b, view) returns second { counts_alike(first, second) }
-  }
 }

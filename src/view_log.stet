@@ -1,4 +1,6 @@
 // Reads a log of views, which has a line such as `1500,2,shoes,90417` for each.
+part proofs/view_log
+
 import ./knowledge { NodeCount, NodeId }
 import ./register { Time }
 import ./sketch { Campaign, max_campaigns }
@@ -61,12 +63,6 @@ pub fn parse(bytes: [u8], nodes: NodeCount) -> ViewLog {
 fn in_order(take lines: List<Line>) -> List<Line> {
   lines.sort()
   lines
-}
-
-// Lines that tie on time are put in order too, so nothing later can tell how they were written.
-pub proof fn order_is_ignored(a: List<Line>, b: List<Line>) {
-  require is_permutation(a, b)
-  claim in_order(a) == in_order(b)
 }
 
 fn parse_line(line: Str, nodes: NodeCount) -> Line {
