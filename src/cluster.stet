@@ -4,10 +4,11 @@ import random
 import ./coverage { Span }
 import ./estimate { Estimate, Millis }
 import ./estimator
-import ./history { Made }
-import ./knowledge { NodeId, View, Views }
+import ./knowledge { NodeId }
 import ./network { Conditions, Network }
 import ./node { Node, Packet, Settings }
+import ./proofs/history { Made }
+import ./proofs/views { View, Views }
 import ./register { Time }
 import ./sketch { Campaign }
 

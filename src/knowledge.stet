@@ -3,8 +3,11 @@
 // Coverage only ever travels in a bulletin, together with the entries that back it. That keeps it
 // honest, which means that every view that it covers is reflected in the sketch. It's for all the
 // campaigns at once, so news of a node also says which of them it hasn't shown.
+part proofs/knowledge
+
 import ./coverage { Coverage, Span }
 import ./index { Index }
+import ./proofs/views { View, Views, is_real }
 import ./register { Time }
 import ./retirements { Retirements }
 import ./sketch { CampaignCount, Entry, Precision, Sketch }
@@ -17,42 +20,6 @@ pub type NodeCount = Int where 1 <= it <= 256
 pub data News { node: NodeId, span: Span }
 
 pub data Bulletin { entries: List<Entry> = [], news: List<News> = [] }
-
-// A view that really happened at a node. Only claims use this, since no node keeps its views.
-pub data View { node: NodeId, entry: Entry }
-
-// Any number of views, even more than a program could hold.
-pub spec data Views { list: List<View> }
-
-pub spec fn Views.and_then(self, view: View) -> Views { Views { list: @list + [view] } }
-
-pub spec fn mentions(news: [News], node: NodeId, time: Time) -> Bool {
-  any item in news { item.node == node and item.span.has(time) }
-}
-
-pub spec fn Bulletin.is_honest_about(self, view: View) -> Bool {
-  not mentions(@news, view.node, view.entry.mark.seen) or sketch.reflects(@entries, view.entry)
-}
-
-// Whether one of these views outdoes `probe`, or is the same.
-pub spec fn is_real(probe: Entry, views: Views) -> Bool {
-  any view in views.list {
-    view.entry.register == probe.register
-      and view.entry.mark.rank >= probe.mark.rank
-      and view.entry.mark.seen >= probe.mark.seen
-  }
-}
-
-// Whether it leaves out none of these views that its news covers, and makes up no others.
-pub spec fn Bulletin.is_true_to(self, views: Views) -> Bool {
-  (every view in views.list { @is_honest_about(view) })
-    and every entry in @entries { is_real(entry, views) }
-}
-
-// Whether all its news is of times before `end`.
-pub spec fn Bulletin.is_before(self, end: Time) -> Bool {
-  every item in @news { item.span.until <= end }
-}
 
 pub type Knowledge {
   pub readonly sketch: Sketch,
@@ -67,51 +34,6 @@ pub type Knowledge {
       and @sketch.campaigns == old @sketch.campaigns
       and @retirements == old @retirements
   }
-
-pub spec fn Knowledge.covers(self, node: NodeId, time: Time) -> Bool {
-  node < @coverage.size and @coverage[node].has(time)
-}
-
-// A node has no views once it has retired, so there's no news to miss.
-pub spec fn Knowledge.is_missing(self, node: NodeId, time: Time) -> Bool {
-  not @covers(node, time) and not @retirements.has_retired(node, time)
-}
-
-pub spec fn Knowledge.is_honest_about(self, view: View) -> Bool {
-  not @covers(view.node, view.entry.mark.seen) or @sketch.reflects(view.entry)
-}
-
-pub spec fn Knowledge.is_true_to(self, views: Views) -> Bool {
-  (every view in views.list { @is_honest_about(view) })
-    and every probe: Entry { not @sketch.reflects(probe) or is_real(probe, views) }
-}
-
-// Whether each view is of a node that was there, and hadn't retired.
-pub spec fn Knowledge.is_possible(self, views: Views) -> Bool {
-  every view in views.list {
-    view.node < @coverage.size and not @retirements.has_retired(view.node, view.entry.mark.seen)
-  }
-}
-
-// Whether it has all the entries and the news that `other` has from `start` on.
-pub spec fn Knowledge.has_all_of(self, other: Knowledge, start: Int) -> Bool {
-  (every probe: Entry {
-    probe.mark.seen < start or not other.sketch.reflects(probe) or @sketch.reflects(probe)
-  })
-    and every node: NodeId {
-      every time: Time {
-        time < start or not other.covers(node, time) or @covers(node, time)
-      }
-    }
-}
-
-// Whether all that's known is from before `end`.
-pub spec fn Knowledge.is_before(self, end: Time) -> Bool {
-  (every probe: Entry { not @sketch.reflects(probe) or probe.mark.seen < end })
-    and every node: NodeId {
-      every time: Time { not @covers(node, time) or time < end }
-    }
-}
 
 pub fn Knowledge.new(
   nodes: NodeCount,
@@ -271,48 +193,6 @@ pub fn Knowledge.lacks(self, within: Span) -> List<News> {
 
   lacks.sort_by_int(item => item.span.from)
   lacks
-}
-
-pub spec fn is_oldest_first(news: [News]) -> Bool {
-  every j in 0..news.size {
-    every i in 0..j { news[i].span.from <= news[j].span.from }
-  }
-}
-
-// Whether a peer that says it lacks this news is asking for a node's news of this time. Its list
-// may have been cut short, so it's also asking for everything from where the last item begins.
-pub spec fn wants(lacks: [News], node: NodeId, time: Time) -> Bool {
-  mentions(lacks, node, time) or time >= (lacks.last()?.span.from else 0)
-}
-
-// Whether the list asks for all that's missing from `oldest` on, and for no time before the first
-// that is.
-pub spec fn Knowledge.is_asked_for(self, lacks: [News], oldest: Time) -> Bool {
-  (every node: NodeId {
-    every time: Time {
-      if node < @coverage.size and time >= oldest and @is_missing(node, time) {
-        wants(lacks, node, time)
-      }
-    }
-  })
-    and lacks.first() is some(first)
-    and first.node < @coverage.size
-    and first.span.from >= oldest
-    and @is_missing(first.node, first.span.from)
-    and every node: NodeId {
-      every time: Time { not wants(lacks, node, time) or time >= first.span.from }
-    }
-}
-
-pub spec fn Knowledge.knows_more(self, lacks: [News], node: NodeId, time: Time) -> Bool {
-  @covers(node, time) and wants(lacks, node, time)
-}
-
-// Whether it has news that the peer wants of some time from `oldest` to `latest`, inclusive.
-pub spec fn Knowledge.knows_more_by(self, lacks: [News], oldest: Time, latest: Time) -> Bool {
-  any node: NodeId {
-    any time: Time { oldest <= time <= latest and @knows_more(lacks, node, time) }
-  }
 }
 
 // The changes for a peer that lacks this news: all that's known from the first moment at which this

@@ -8,7 +8,8 @@ import random
 import ./coverage { Span }
 import ./estimate { Estimate, Millis }
 import ./estimator
-import ./knowledge { Bulletin, Knowledge, News, NodeCount, NodeId, View, Views }
+import ./knowledge { Bulletin, Knowledge, News, NodeCount, NodeId }
+import ./proofs/views { View, Views, is_real }
 import ./register { Time }
 import ./retirements { Retirements }
 import ./sketch { Campaign, CampaignCount, Entry, Precision }

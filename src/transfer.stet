@@ -3,20 +3,16 @@
 // The receiver drives it: each ask says how much has arrived, and the answer is the next part. So a
 // lost packet is made up for by the next ask, and a repeated one is ignored. A bulletin is known by
 // the time at which it was made, which stays unique when its maker restarts.
-import ./knowledge { Bulletin, Views }
+part proofs/transfer
+
+import ./knowledge { Bulletin }
+import ./proofs/views { Views }
 import ./register { Time }
 import ./wire { Ask, Part }
 
 // The latest bulletin that was made for a peer. It's kept as it is until the peer has it all, so a
 // transfer ends however quickly the sketch changes.
 pub data Outgoing { stamp: Time, bytes: List<u8> }
-
-// Whether it's a bulletin that's true to the views, with no news from after it was made.
-pub spec fn Outgoing.is_true_to(self, views: Views) -> Bool {
-  any bulletin: Bulletin {
-    wire.encodes(@bytes, bulletin) and bulletin.is_true_to(views) and bulletin.is_before(@stamp)
-  }
-}
 
 // Where the answer to this ask begins, or none if the peer needs a new bulletin.
 pub fn Outgoing.offset_for(self, ask: Ask) -> Size? {
@@ -34,28 +30,11 @@ pub type Incoming {
 }
   claim if @received == 0 { @bytes.is_empty() }
 
-// Whether what has arrived is all of this bulletin, or the start of it.
-pub spec fn Incoming.is_from(self, bulletin: [u8]) -> Bool {
-  @received == bulletin.size or (@received < bulletin.size and @bytes == bulletin[..@received])
-}
-
 // It ignores bulletins from before `started`, which were made for the node's previous life.
 pub fn Incoming.new(started: Time) -> Incoming {
   claim result.stamp == started and result.received == 0
 
   Incoming { stamp: started }
-}
-
-// Whether the part is from this bulletin, as are those with its stamp that have arrived.
-pub spec fn Incoming.is_getting(self, sent: Outgoing, part: Part) -> Bool {
-  part.is_from(sent.bytes) and (part.stamp != @stamp or @is_from(sent.bytes))
-}
-
-// Whether this is `before` with the part added.
-pub spec fn Incoming.follows(self, before: Incoming, part: Part) -> Bool {
-  @stamp == part.stamp and every sent: Outgoing {
-    if before.is_getting(sent, part) { @is_from(sent.bytes) }
-  }
 }
 
 pub type Progress = ignored | partial | complete(List<u8>)

@@ -2,6 +2,8 @@
 //
 // Half a bulletin is of no use, so a node finishes those that have begun to arrive before it tries
 // another peer. Several can be under way at once if the answers take longer than a turn.
+part proofs/turns
+
 import random
 import ./knowledge { NodeCount, NodeId }
 import ./register { Time }
@@ -39,15 +41,6 @@ pub type Turns {
   claim if @is_midway {
     any left in @asks_left { left + @silence.current >= @patience }
   }
-
-// How many asks have been sent since a part last arrived, and the most that there have ever been.
-spec data Silence { current: Int, longest: Int }
-
-spec fn Silence.after_ask(self) -> Silence {
-  Silence { current: @current + 1, longest: max(@longest, @current + 1) }
-}
-
-spec fn Silence.after_part(self) -> Silence { Silence { ..self, current: 0 } }
 
 pub fn Turns.new(own_id: NodeId, nodes: NodeCount, take rng: random.Rng) -> Turns {
   Turns {

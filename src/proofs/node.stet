@@ -10,7 +10,7 @@ pub spec fn Node.first_free_stamp(self, to: Int) -> Int {
 // own news is about to cover the current millisecond, so it has to be holding its views from that.
 pub spec fn Node.is_true_to(self, views: Views) -> Bool {
   @known.is_true_to(views)
-    and (every entry in @pending { knowledge.is_real(entry, views) })
+    and (every entry in @pending { is_real(entry, views) })
     and (every view in views.list {
       view.node != @id or view.entry.mark.seen < @now or @pending.has(view.entry)
     })

@@ -1,10 +1,11 @@
 // All that has happened in a cluster, which only proofs keep, and what it means for a node or a
 // packet to agree with that.
-import ./knowledge { NodeId, View, Views }
-import ./node { Node, Packet }
-import ./register { Time }
-import ./transfer { Outgoing }
-import ./wire
+import ../knowledge { NodeId }
+import ../node { Node, Packet }
+import ../register { Time }
+import ../transfer { Outgoing }
+import ../wire
+import ./views { View, Views }
 
 // A bulletin that one node made for another.
 pub data Made { from: NodeId, to: NodeId, bulletin: Outgoing }
