@@ -57,6 +57,7 @@ pub fn of(known: Knowledge, campaigns: [Campaign], window: Window) -> Estimate {
   }
 
   // No view is silently left out: either its node is named, or it's in the ranks that are counted.
+  // This is about one view, so it holds even if the node is wrong about others.
   claim every view: View {
     if view.node < known.coverage.size
         and not known.retirements.has_retired(view.node, view.entry.mark.seen)
@@ -66,6 +67,8 @@ pub fn of(known: Knowledge, campaigns: [Campaign], window: Window) -> Estimate {
     }
   }
 
+  // If it's true to all the views, no rank is inflated either, and a view that's left out is no
+  // earlier than its node's gap. A node's claims rest on this one.
   claim every views: Views {
     if known.is_true_to(views) and known.is_possible(views) {
       is_accounted_for(views, campaigns, known.sketch.precision, window, ranks, result.gaps)

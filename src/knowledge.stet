@@ -68,12 +68,15 @@ pub fn Knowledge.merge(edit self, bulletin: Bulletin) {
       == ((old @sketch).reflects(probe) or sketch.reflects(bulletin.entries, probe))
   }
 
+  // No covered view is lost. This is about one view, so it holds even if the bulletin is wrong
+  // about others, or has entries that are made up.
   claim every view: View {
     if (old self).is_honest_about(view) and bulletin.is_honest_about(view) {
       @is_honest_about(view)
     }
   }
 
+  // If both are true to all the views, nothing is made up either. A node's claims rest on this one.
   claim every views: Views {
     if (old self).is_true_to(views) and bulletin.is_true_to(views) { @is_true_to(views) }
   }
@@ -109,6 +112,8 @@ pub fn Knowledge.forget_before(edit self, start: Time) {
     if probe.mark.seen >= start { @sketch.reflects(probe) == (old @sketch).reflects(probe) }
   }
 
+  // As for merge, the first of these keeps any one view whatever else is wrong, and the second
+  // rules out made-up entries too.
   claim every view: View {
     if (old self).is_honest_about(view) { @is_honest_about(view) }
   }
@@ -199,12 +204,16 @@ pub fn Knowledge.lacks(self, within: Span) -> List<News> {
 // node has something that it wants. Times before `oldest` are ignored, since no window has them.
 pub fn Knowledge.changes_for(self, lacks: [News], oldest: Time) -> Bulletin {
   require every item in lacks { item.node < @coverage.size }
+
+  // Whatever else this node has wrong, it passes on each view that it covers with the entry behind
+  // it, and adds no entry of its own.
   claim every view: View {
     if @is_honest_about(view) { result.is_honest_about(view) }
   }
 
   claim every entry in result.entries { @sketch.reflects(entry) }
 
+  // So if it's true to all the views, the changes are too. A node's claims rest on this one.
   claim every views: Views {
     if @is_true_to(views) { result.is_true_to(views) }
   }
