@@ -1,16 +1,15 @@
 // Runs the nodes on the simulated network, a millisecond at a time, and crashes, restarts and
 // retires them.
 import random
-import ./coverage { Span }
-import ./estimate { Estimate, Millis }
+import ./estimate { Estimate }
 import ./estimator
 import ./knowledge { NodeId }
 import ./network { Conditions, Network }
 import ./node { Node, Packet, Settings }
 import ./proofs/history { Made }
 import ./proofs/views { View, Views }
-import ./register { Time }
 import ./sketch { Campaign }
+import ./times { Millis, Span, Time }
 
 // For a while this node is down. It then starts again, with nothing in its memory.
 pub data Crash { node: NodeId, during: Span }

@@ -507,6 +507,7 @@ test "however many retire on a slow network, nodes that can reach each other get
 
   times =
     List.filled_by(4 + leavers, id => if id < 4 { none } else { Time(first + spacing * (id - 4)) })
+
   var trial = Trial.new(retiring(plan, times), seed)
   trial.busy_until(last + 2 * horizon)
 

@@ -1,11 +1,11 @@
 // What a report says: each node's estimate, beside the counts that it's judged against.
 import ./cluster { Cluster }
-import ./estimate { Estimate, Millis }
+import ./estimate { Estimate }
 import ./estimator
 import ./exact_counts { ExactCounts }
 import ./knowledge { NodeId }
-import ./register { Time }
 import ./sketch { Sketch }
+import ./times { Millis, Time }
 import ./traffic { Reach }
 
 // What a node has to say for a window. One that retires while it's down is retired from then on.

@@ -1,11 +1,6 @@
 // The times for which one node's views are accounted for. A node that has never restarted needs
 // one span. A restart leaves a hole, from the last news that got out until the node came back.
-import ./register { Time }
-
-// It includes `from`, but not `until`.
-pub data Span { from: Time, until: Time } where from < until
-
-pub fn Span.has(self, time: Time) -> Bool { @from <= time < @until }
+import ./times { Span, Time }
 
 pub type Coverage { pub readonly spans: List<Span> = [] }
   // The spans are in order, with a hole after each.

@@ -4,11 +4,8 @@ part proofs/estimate
 import ./estimator
 import ./knowledge { Knowledge, NodeId }
 import ./proofs/views { View, Views, is_real }
-import ./register { Time }
 import ./sketch { Campaign, Entry, Precision }
-
-// A length of time, in milliseconds.
-pub type Millis = Size
+import ./times { Millis, Time }
 
 // A window that ends now. A node is named unless its news covers all of `start..due`, or all of
 // that until it retired.

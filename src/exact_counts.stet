@@ -1,8 +1,7 @@
 // How many different viewers there really were, which is what the estimates are judged against.
-import ./estimate { Millis }
-import ./register { Time }
 import ./sketch { Campaign, CampaignCount }
 import ./tallies { Tallies }
+import ./times { Millis, Time }
 import ./view_log { ViewLog }
 
 pub type ExactCounts {

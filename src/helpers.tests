@@ -1,9 +1,8 @@
 // What the tests of several modules share. Those that run the command have theirs in main.tests.
 import ./cluster { Plan }
-import ./coverage { Span }
 import ./knowledge { News, NodeId }
-import ./register { Time }
 import ./retirements { Retirements }
+import ./times { Span, Time }
 import ./view_log { ViewLog }
 
 pub fn news(node: NodeId, from: Time, until: Time) -> News {

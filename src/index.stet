@@ -3,8 +3,9 @@
 // A node prunes and answers in every round, and with many campaigns or light traffic, few registers
 // have anything to do with either. This lets it skip the rest. It's kept beside the sketch, because
 // it depends on what has been discarded, and two sketches with the same entries have to be equal.
-import ./register { Time }
+import ./register
 import ./sketch { Entry, Range, Sketch }
+import ./times { Time }
 
 const block_size = 128
 

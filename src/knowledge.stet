@@ -5,12 +5,12 @@
 // campaigns at once, so news of a node also says which of them it hasn't shown.
 part proofs/knowledge
 
-import ./coverage { Coverage, Span }
+import ./coverage { Coverage }
 import ./index { Index }
 import ./proofs/views { View, Views, is_real }
-import ./register { Time }
 import ./retirements { Retirements }
 import ./sketch { CampaignCount, Entry, Precision, Sketch }
+import ./times { Span, Time }
 
 // A packet has one byte for a node's id.
 pub type NodeId = Int where 0 <= it < 256

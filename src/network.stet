@@ -1,10 +1,8 @@
 // A simulated network, which loses, repeats, delays and reorders packets, and can be split.
 import random
-import ./estimate { Millis }
 import ./knowledge { NodeId }
 import ./node { Packet }
-import ./register { Time }
-import ./coverage { Span }
+import ./times { Millis, Span, Time }
 
 pub type Percent = Int where 0 <= it <= 100
 

@@ -5,14 +5,13 @@
 part proofs/node
 
 import random
-import ./coverage { Span }
-import ./estimate { Estimate, Millis }
+import ./estimate { Estimate }
 import ./estimator
 import ./knowledge { Bulletin, Knowledge, News, NodeCount, NodeId }
 import ./proofs/views { View, Views, is_real }
-import ./register { Time }
 import ./retirements { Retirements }
 import ./sketch { Campaign, CampaignCount, Entry, Precision }
+import ./times { Millis, Span, Time }
 import ./transfer { Incoming, Outgoing }
 import ./turns { Turns }
 import ./wire { Ask, Budget, Part }

@@ -2,16 +2,13 @@
 import cli
 import time
 import ./cluster { Crash, Plan }
-import ./coverage { Span }
-import ./estimate { Millis }
 import ./knowledge { NodeCount, NodeId }
 import ./network { Conditions, Percent, Split }
 import ./node { Settings }
-import ./register { Time }
-import ./report
 import ./retirements { Retirements }
 import ./simulation { Scenario }
 import ./sketch { Campaign, Precision }
+import ./times { Millis, Span, Time }
 import ./traffic { MadeUp, Reach, Traffic }
 import ./view_log { ViewLog }
 import ./wire { Budget }
@@ -68,12 +65,12 @@ pub Outage is Shown, FromText {
   misfit = "has to be nodes, a start and a later end, as in 0,1@45s..1m10s"
 
   fn text(self) -> Text {
-    "{nodes_text(@nodes)}@{report.duration(@during.from)}..{report.duration(@during.until)}"
+    "{nodes_text(@nodes)}@{times.duration(@during.from)}..{times.duration(@during.until)}"
   }
 
   fn read(text: Str) -> Outage? {
-    (ids, some(times)) = text.cut('@') else return none
-    (start, some(end)) = times.cut_text("..") else return none
+    (ids, some(span)) = text.cut('@') else return none
+    (start, some(end)) = span.cut_text("..") else return none
     (from, until) = (try parse_time(start), try parse_time(end))
     if from >= until { return none }
     Outage { nodes: try parse_nodes(ids), during: Span { from, until } }
@@ -86,7 +83,7 @@ pub data Retirement { nodes: List<NodeId>, at: Time }
 pub Retirement is Shown, FromText {
   misfit = "has to be nodes and a time, as in 3,4@1m"
 
-  fn text(self) -> Text { "{nodes_text(@nodes)}@{report.duration(@at)}" }
+  fn text(self) -> Text { "{nodes_text(@nodes)}@{times.duration(@at)}" }
 
   fn read(text: Str) -> Retirement? {
     (ids, some(at)) = text.cut('@') else return none

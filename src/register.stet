@@ -5,8 +5,7 @@
 // staircase, on which each step is rarer and older than the next.
 part proofs/register
 
-// Milliseconds on the clock that the nodes share.
-pub type Time = Size
+import ./times { Time }
 
 // How rare a bit pattern is. One viewer in 2^rank has a given rank.
 pub type Rank = Int where 1 <= it <= 63

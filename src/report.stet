@@ -1,13 +1,12 @@
 // The text that the command prints.
-import time
 import unicode
 import ./cluster { Crash }
 import ./comparison { Comparison, NodeState, Report }
-import ./coverage { Span }
-import ./estimate { Gap, Millis }
+import ./estimate { Gap }
 import ./estimator
 import ./retirements { Retirements }
 import ./simulation { Scenario, Simulation }
+import ./times { Span, duration }
 
 pub fn introduction(scenario: Scenario) -> Text {
   plan = scenario.plan
@@ -174,13 +173,6 @@ pub fn traffic(simulation: Simulation) -> Text {
 }
 
 fn from_to(span: Span) -> Text { "From {duration(span.from)} to {duration(span.until)}" }
-
-// As it's written on the command line, such as 40ms, 2m or 1m12.5s.
-pub fn duration(length: Millis) -> Text {
-  text = time.format_duration(Duration.from_ms(length))
-  if text.ends_with("h0m0s") { return text.trim_suffix("0m0s") }
-  if text.ends_with("m0s") { text.trim_suffix("0s") } else { text }
-}
 
 fn percent(fraction: F64) -> Text { "{(100.0 * fraction).to_fixed(1)}%" }
 

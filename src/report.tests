@@ -3,18 +3,9 @@ import ./cluster { Cluster, Plan }
 import ./estimate { Estimate }
 import ./knowledge { NodeId }
 import ./node { Settings }
-import ./register { Time }
 import ./sketch
+import ./times { Time }
 import ./traffic { MadeUp }
-
-test duration {
-  0         => "0s"
-  40        => "40ms"
-  70_000    => "1m10s"
-  72_500    => "1m12.5s"
-  120_000   => "2m"
-  3_600_000 => "1h"
-}
 
 test signed_percent {
   0.0123  => "+1.2%"

@@ -1,6 +1,6 @@
 // When nodes go out of service for good. That's planned, so every node knows it from the start.
 import ./knowledge { NodeCount, NodeId }
-import ./register { Time }
+import ./times { Time }
 
 // A node that's past the end of the list never retires.
 pub data Retirements { by_node: List<Time?> = [] }

@@ -4,9 +4,9 @@ part proofs/simulation
 import random
 import ./cluster { Cluster, Plan }
 import ./comparison { Comparison, Report }
-import ./estimate { Millis }
 import ./exact_counts { ExactCounts }
 import ./sketch { Sketch }
+import ./times { Millis }
 import ./traffic { Feed, NewView, Traffic }
 
 pub data Scenario {

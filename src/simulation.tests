@@ -1,12 +1,11 @@
 import ./cluster { Crash }
-import ./coverage { Span }
 import ./estimate { Estimate }
 import ./estimator
 import ./helpers { LogNode, LogTime, Row, log_campaigns, log_nodes, log_of, retiring }
 import ./network { Conditions, Split }
 import ./node { Settings }
-import ./register { Time }
 import ./sketch { Campaign }
+import ./times { Span, Time }
 import ./traffic { MadeUp, Reach }
 
 const settings = Settings { nodes: 3, precision: 8, horizon: 2000, grace: 200, budget: 400 }
@@ -239,6 +238,7 @@ test "once the news is in, each node counts a combination as one campaign, and n
 ) {
   set_time_limit(120s)
   down = if is_in_window { Span { from: 0, until: 20 } } else { Span { from: 800, until: 900 } }
+
   scenario = Scenario { ..replay_of(rows, 600, 60, down, seed), duration: 600, report_every: 600 }
   windows = reports_of(scenario)[0].windows
   for at, reach in scenario.traffic.reaches() {

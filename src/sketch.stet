@@ -7,7 +7,8 @@
 part proofs/sketch
 
 import splitmix
-import ./register { Mark, Register, Time }
+import ./register { Mark, Register }
+import ./times { Time }
 
 // A sketch has 2^precision registers for each campaign.
 pub type Precision = Int where 4 <= it <= 16

@@ -5,9 +5,8 @@
 // links, so none needs a list of its viewers.
 part proofs/tallies
 
-import ./estimate { Millis }
-import ./register { Time }
 import ./sketch { Campaign }
+import ./times { Millis, Time }
 import ./view_log { LoggedView, ViewLog }
 
 // Where the log has the same viewer's views before and after this one, in any campaign.

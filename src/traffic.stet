@@ -3,8 +3,8 @@ import math { tau }
 import random
 import ./cluster { Cluster }
 import ./knowledge { NodeId }
-import ./register { Time }
 import ./sketch { Campaign }
+import ./times { Time }
 import ./view_log { ViewLog }
 
 // Views of one campaign, whose viewers are drawn from an audience of this size.

@@ -7,7 +7,7 @@ part proofs/transfer
 
 import ./knowledge { Bulletin }
 import ./proofs/views { Views }
-import ./register { Time }
+import ./times { Time }
 import ./wire { Ask, Part }
 
 // The latest bulletin that was made for a peer. It's kept as it is until the peer has it all, so a

@@ -6,8 +6,8 @@ part proofs/turns
 
 import random
 import ./knowledge { NodeCount, NodeId }
-import ./register { Time }
 import ./retirements { Retirements }
+import ./times { Time }
 
 // How many asks a peer gets at the start of its turn.
 const first_asks = 3

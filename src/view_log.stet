@@ -2,8 +2,8 @@
 part proofs/view_log
 
 import ./knowledge { NodeCount, NodeId }
-import ./register { Time }
 import ./sketch { Campaign, max_campaigns }
+import ./times { Time }
 
 const header = "time,node,campaign,viewer"
 const day_ms = 86_400_000

@@ -10,10 +10,10 @@ part proofs/wire
 
 import cursor { Cursor }
 import leb128
-import ./coverage { Span }
 import ./knowledge { Bulletin, News, NodeId }
-import ./register { Mark, Rank, Time }
+import ./register { Mark, Rank }
 import ./sketch { Entry }
+import ./times { Span, Time }
 
 // The most bytes in a packet. The smallest budget has room for any header, and for some data.
 pub type Budget = Int where it >= 64

@@ -2,7 +2,7 @@
 // packet to agree with that.
 import ../knowledge { NodeId }
 import ../node { Node, Packet }
-import ../register { Time }
+import ../times { Time }
 import ../transfer { Outgoing }
 import ../wire
 import ./views { View, Views }
