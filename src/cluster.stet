@@ -3,12 +3,12 @@
 import random
 import ./estimate { Estimate }
 import ./estimator
-import ./knowledge { NodeId }
+import ./ids { Campaign, NodeId }
 import ./network { Conditions, Network }
 import ./node { Node, Packet, Settings }
 import ./proofs/history { Made }
 import ./proofs/views { View, Views }
-import ./sketch { Campaign }
+import ./sketch
 import ./times { Millis, Span, Time }
 
 // For a while this node is down. It then starts again, with nothing in its memory.

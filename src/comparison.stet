@@ -3,7 +3,7 @@ import ./cluster { Cluster }
 import ./estimate { Estimate }
 import ./estimator
 import ./exact_counts { ExactCounts }
-import ./knowledge { NodeId }
+import ./ids { NodeId }
 import ./sketch { Sketch }
 import ./times { Millis, Time }
 import ./traffic { Reach }

@@ -2,9 +2,10 @@
 part proofs/estimate
 
 import ./estimator
-import ./knowledge { Knowledge, NodeId }
+import ./ids { Campaign, NodeId }
+import ./knowledge { Knowledge }
 import ./proofs/views { View, Views, is_real }
-import ./sketch { Campaign, Entry, Precision }
+import ./sketch { Entry, Precision }
 import ./times { Millis, Time }
 
 // A window that ends now. A node is named unless its news covers all of `start..due`, or all of

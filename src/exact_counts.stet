@@ -1,5 +1,5 @@
 // How many different viewers there really were, which is what the estimates are judged against.
-import ./sketch { Campaign, CampaignCount }
+import ./ids { Campaign, CampaignCount }
 import ./tallies { Tallies }
 import ./times { Millis, Time }
 import ./view_log { ViewLog }

@@ -1,6 +1,7 @@
 // What the tests of several modules share. Those that run the command have theirs in main.tests.
 import ./cluster { Plan }
-import ./knowledge { News, NodeId }
+import ./ids { NodeId }
+import ./knowledge { News }
 import ./retirements { Retirements }
 import ./times { Span, Time }
 import ./view_log { ViewLog }

@@ -1,5 +1,6 @@
+import ./ids { Campaign }
 import ./register { Mark }
-import ./sketch { Campaign, entry_count, whole }
+import ./sketch { entry_count, whole }
 
 type Step = merge(campaign: Campaign, viewer: u8, seen: u8) | forget(start: u8) | list(start: u8)
 

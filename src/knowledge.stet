@@ -6,15 +6,12 @@
 part proofs/knowledge
 
 import ./coverage { Coverage }
+import ./ids { CampaignCount, NodeCount, NodeId, max_nodes }
 import ./index { Index }
 import ./proofs/views { View, Views, is_real }
 import ./retirements { Retirements }
-import ./sketch { CampaignCount, Entry, Precision, Sketch }
+import ./sketch { Entry, Precision, Sketch }
 import ./times { Span, Time }
-
-// A packet has one byte for a node's id.
-pub type NodeId = Int where 0 <= it < 256
-pub type NodeCount = Int where 1 <= it <= 256
 
 // Says that all of a node's views in this span are accounted for.
 pub data News { node: NodeId, span: Span }
@@ -27,7 +24,7 @@ pub type Knowledge {
   pub readonly coverage: List<Coverage>,
   pub readonly retirements: Retirements,
 }
-  claim @coverage.size <= 256 and @index.describes(@sketch)
+  claim @coverage.size <= max_nodes and @index.describes(@sketch)
   claim every method {
     @coverage.size == old @coverage.size
       and @sketch.precision == old @sketch.precision
@@ -88,7 +85,7 @@ pub fn Knowledge.merge(edit self, bulletin: Bulletin) {
 fn add_news(edit coverage: List<Coverage>, news: [News]) {
   require every item in news { item.node < coverage.size }
   claim coverage.size == old coverage.size
-  claim every node in 0..min(coverage.size, 256) {
+  claim every node in 0..min(coverage.size, max_nodes) {
     every time: Time {
       coverage[node].has(time) == ((old coverage)[node].has(time) or mentions(news, node, time))
     }
@@ -147,7 +144,7 @@ pub fn Knowledge.news_since(self, start: Time) -> List<News> {
     for done, span in covered.spans {
       invariant every earlier in covered.spans[..done] {
         every time: Time {
-          if time >= start and earlier.has(time) { node < 256 and mentions(news, node, time) }
+          if time >= start and earlier.has(time) { node < max_nodes and mentions(news, node, time) }
         }
       }
 

@@ -1,6 +1,6 @@
 // A simulated network, which loses, repeats, delays and reorders packets, and can be split.
 import random
-import ./knowledge { NodeId }
+import ./ids { NodeId }
 import ./node { Packet }
 import ./times { Millis, Span, Time }
 

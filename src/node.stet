@@ -7,10 +7,11 @@ part proofs/node
 import random
 import ./estimate { Estimate }
 import ./estimator
-import ./knowledge { Bulletin, Knowledge, News, NodeCount, NodeId }
+import ./ids { Campaign, CampaignCount, NodeCount, NodeId }
+import ./knowledge { Bulletin, Knowledge, News }
 import ./proofs/views { View, Views, is_real }
 import ./retirements { Retirements }
-import ./sketch { Campaign, CampaignCount, Entry, Precision }
+import ./sketch { Entry, Precision }
 import ./times { Millis, Span, Time }
 import ./transfer { Incoming, Outgoing }
 import ./turns { Turns }

@@ -2,12 +2,12 @@
 import cli
 import time
 import ./cluster { Crash, Plan }
-import ./knowledge { NodeCount, NodeId }
+import ./ids { Campaign, NodeCount, NodeId }
 import ./network { Conditions, Percent, Split }
 import ./node { Settings }
 import ./retirements { Retirements }
 import ./simulation { Scenario }
-import ./sketch { Campaign, Precision }
+import ./sketch { Precision }
 import ./times { Millis, Span, Time }
 import ./traffic { MadeUp, Reach, Traffic }
 import ./view_log { ViewLog }

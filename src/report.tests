@@ -1,7 +1,7 @@
 import random
 import ./cluster { Cluster, Plan }
 import ./estimate { Estimate }
-import ./knowledge { NodeId }
+import ./ids { NodeId }
 import ./node { Settings }
 import ./sketch
 import ./times { Time }

@@ -1,5 +1,5 @@
 // When nodes go out of service for good. That's planned, so every node knows it from the start.
-import ./knowledge { NodeCount, NodeId }
+import ./ids { NodeCount, NodeId }
 import ./times { Time }
 
 // A node that's past the end of the list never retires.

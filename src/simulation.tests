@@ -2,9 +2,9 @@ import ./cluster { Crash }
 import ./estimate { Estimate }
 import ./estimator
 import ./helpers { LogNode, LogTime, Row, log_campaigns, log_nodes, log_of, retiring }
+import ./ids { Campaign }
 import ./network { Conditions, Split }
 import ./node { Settings }
-import ./sketch { Campaign }
 import ./times { Span, Time }
 import ./traffic { MadeUp, Reach }
 

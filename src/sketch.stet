@@ -7,16 +7,12 @@
 part proofs/sketch
 
 import splitmix
+import ./ids { Campaign, CampaignCount }
 import ./register { Mark, Register }
 import ./times { Time }
 
 // A sketch has 2^precision registers for each campaign.
 pub type Precision = Int where 4 <= it <= 16
-
-pub const max_campaigns = 64
-
-pub type Campaign = Int where 0 <= it < max_campaigns
-pub type CampaignCount = Int where 1 <= it <= max_campaigns
 
 pub data Entry { register: Size, mark: Mark }
 

@@ -5,7 +5,7 @@
 // links, so none needs a list of its viewers.
 part proofs/tallies
 
-import ./sketch { Campaign }
+import ./ids { Campaign }
 import ./times { Millis, Time }
 import ./view_log { LoggedView, ViewLog }
 

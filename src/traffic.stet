@@ -2,8 +2,7 @@
 import math { tau }
 import random
 import ./cluster { Cluster }
-import ./knowledge { NodeId }
-import ./sketch { Campaign }
+import ./ids { Campaign, NodeId }
 import ./times { Time }
 import ./view_log { ViewLog }
 

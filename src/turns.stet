@@ -5,7 +5,7 @@
 part proofs/turns
 
 import random
-import ./knowledge { NodeCount, NodeId }
+import ./ids { NodeCount, NodeId, max_nodes }
 import ./retirements { Retirements }
 import ./times { Time }
 
@@ -28,7 +28,7 @@ pub type Turns {
   rng: random.Rng,
   silence: ProofOnly<Silence> = proof_only(Silence { current: 0, longest: 0 }),
 }
-  claim @asks_left.size == @is_peer.size <= 256
+  claim @asks_left.size == @is_peer.size <= max_nodes
   claim every peer in @waiting { peer < @is_peer.size and @is_peer[peer] }
 
   // No peer can hold up the others for more than twice as many asks as have ever really gone

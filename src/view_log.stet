@@ -1,8 +1,7 @@
 // Reads a log of views, which has a line such as `1500,2,shoes,90417` for each.
 part proofs/view_log
 
-import ./knowledge { NodeCount, NodeId }
-import ./sketch { Campaign, max_campaigns }
+import ./ids { Campaign, NodeCount, NodeId, max_campaigns }
 import ./times { Time }
 
 const header = "time,node,campaign,viewer"

@@ -10,7 +10,8 @@ part proofs/wire
 
 import cursor { Cursor }
 import leb128
-import ./knowledge { Bulletin, News, NodeId }
+import ./ids { NodeId }
+import ./knowledge { Bulletin, News }
 import ./register { Mark, Rank }
 import ./sketch { Entry }
 import ./times { Span, Time }

@@ -1,6 +1,6 @@
 // All that has happened in a cluster, which only proofs keep, and what it means for a node or a
 // packet to agree with that.
-import ../knowledge { NodeId }
+import ../ids { NodeId }
 import ../node { Node, Packet }
 import ../times { Time }
 import ../transfer { Outgoing }

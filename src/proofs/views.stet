@@ -1,5 +1,5 @@
 // The views that really happened, which claims hold the nodes' sketches against.
-import ../knowledge { NodeId }
+import ../ids { NodeId }
 import ../sketch { Entry }
 
 // A view at a node. No node keeps these.
