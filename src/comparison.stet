@@ -47,6 +47,8 @@ pub fn of(
 
 fn state_of(edit cluster: Cluster, id: NodeId, reach: Reach, length: Millis) -> NodeState {
   if cluster.has_retired(id) { return :retired }
+
+  // allow(slow-guard): checking the campaigns costs less than counting them
   answer = cluster.estimate(id, reach.campaigns, length) catch _ {
     panic("every window is within the horizon")
   }

@@ -5,12 +5,13 @@ import ./times { Millis, Time }
 import ./view_log { ViewLog }
 
 pub type ExactCounts {
-  horizon: Millis,  // the longest window
+  pub readonly horizon: Millis,  // the longest window
   // For each campaign, when each of its recent viewers last saw it.
-  last_seen: List<Map<u64, Time>>,
+  pub readonly last_seen: List<Map<u64, Time>>,
   last_sweep: Time = 0,
   tallies: Tallies,
 }
+  claim every method { @horizon == old @horizon }
 
 // If there are several campaigns, `log` has to have all the views that will be seen.
 pub fn ExactCounts.new(

@@ -1,8 +1,3 @@
-// When each viewer that's still remembered was last seen.
-pub fn times_kept(exact: ExactCounts) -> List<Time> {
-  exact.last_seen.flat_map(viewers => viewers.values())
-}
-
 test "campaigns are counted alone and together, whichever is asked for first" {
   log = Frozen.of(view_log.parse("1,0,a,7\n2,0,b,7\n3,0,b,8\n4,0,a,9\n4,0,a,9", 1))
   var exact = ExactCounts.new(log, 2, 4)

@@ -26,6 +26,8 @@ pub type Simulation {
   exact: ExactCounts,
   central: Sketch,  // It's given every view.
 }
+  // What the exact counts keep is the run's longest window.
+  claim @exact.horizon == @scenario.plan.settings.horizon
 
 // The viewers and the network draw from separate streams, so that a change to the network's
 // conditions leaves the viewers as they were.

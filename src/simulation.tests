@@ -93,7 +93,7 @@ test "every window is counted as a list of all the views would be" (
 test "old viewers are forgotten" {
   var simulation = Simulation.new(brief_scenario(5, 1_000_000_000_000, 1))
   while simulation.next_report() is some(report) {
-    expect exact_counts.times_kept(simulation.exact).all(seen => seen >= report.at - 10)
+    expect simulation.exact.last_seen[0].all((_, seen) => seen >= report.at - 10)
   }
 }
 

@@ -9,7 +9,9 @@ fn after_showing(simulation: Simulation, view: NewView) -> Simulation {
 }
 
 spec fn counts_alike(a: Simulation, b: Simulation) -> Bool {
-  a.views == b.views and identical(a.exact, b.exact) and identical(a.central, b.central)
+  a.views == b.views
+    and identical(a.exact.last_seen, b.exact.last_seen)
+    and identical(a.central, b.central)
 }
 
 // A view adds the same to the total, and to the exact and central counts, whoever has retired.
