@@ -49,7 +49,7 @@ pub fn Simulation.next_report(edit self) -> Report? {
   while @cluster.now < at {
     while @feed.next_view(@cluster) is some(view) { @show(view) }
     @cluster.tick()
-    @exact.forget_old_viewers(@cluster.now)
+    @forget_old_viewers()
   }
 
   var windows = List<Comparison>()
@@ -69,4 +69,11 @@ fn Simulation.show(edit self, view: NewView) {
   @exact.see(view.campaign, view.viewer, now)
   entry = sketch.entry_for(view.viewer, now, precision)
   @central.merge([entry.in_campaign(view.campaign, precision)])
+}
+
+fn Simulation.forget_old_viewers(edit self) {
+  // It goes by the cluster's clock, so what's kept is the longest window of the next report.
+  claim before ExactCounts.forget_old_viewers(_, now) { now == old @cluster.now }
+
+  @exact.forget_old_viewers(@cluster.now)
 }
