@@ -169,8 +169,9 @@ pub fn Cluster.tick(edit self) {
   @run_rounds()
 }
 
-// Sets the clock, and stops and starts the nodes as planned.
-fn Cluster.move_to(edit self, now: Time) {
+// Sets the clock, and stops and starts the nodes as planned. This and `deliver_packets` are
+// inlined, since most milliseconds of a quiet run have little else in them.
+inline fn Cluster.move_to(edit self, now: Time) {
   proved require now >= @now
 
   // A node that starts now will vouch for this millisecond, so it can't have had a view in it yet.
@@ -186,7 +187,7 @@ fn Cluster.move_to(edit self, now: Time) {
   }
 }
 
-fn Cluster.deliver_packets(edit self) {
+inline fn Cluster.deliver_packets(edit self) {
   while @network.next_arrival(@now) is some(packet) { @deliver(packet) }
 }
 

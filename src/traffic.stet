@@ -79,7 +79,14 @@ type Generator {
 
 // Each view goes to any node that's up. If none is, there's no view.
 inline fn Generator.next_view(edit self, cluster: Cluster) -> NewView? {
-  if cluster.now == @next_millisecond { @begin_millisecond(cluster) }
+  if cluster.now == @next_millisecond {
+    @begin_millisecond()
+
+    // With light traffic, most milliseconds have no view, and don't need the list.
+    if @views_owed < 1.0 { return none }
+    @live_nodes = cluster.live_nodes()
+  }
+
   while @views_owed >= 1.0 {
     @views_owed -= 1.0
     node = @rng.choice(@live_nodes) else continue
@@ -90,11 +97,8 @@ inline fn Generator.next_view(edit self, cluster: Cluster) -> NewView? {
   none
 }
 
-inline fn Generator.begin_millisecond(edit self, cluster: Cluster) {
-  swell = 1.0 + 0.5 * (tau * F64(cluster.now % wave_ms) / F64(wave_ms)).sin()
+inline fn Generator.begin_millisecond(edit self) {
+  swell = 1.0 + 0.5 * (tau * F64(@next_millisecond % wave_ms) / F64(wave_ms)).sin()
   @views_owed += swell * F64(@made_up.views_per_second) / 1000.0
   @next_millisecond += 1
-
-  // With light traffic, most milliseconds have no view, and don't need the list.
-  if @views_owed >= 1.0 { @live_nodes = cluster.live_nodes() }
 }
