@@ -62,7 +62,8 @@ pub fn Simulation.next_report(edit self) -> Report? {
   Report { at, windows }
 }
 
-fn Simulation.show(edit self, view: NewView) {
+// It's inlined, since the call made heavy traffic about 5% slower.
+inline fn Simulation.show(edit self, view: NewView) {
   (now, precision) = (@cluster.now, @scenario.plan.settings.precision)
   @cluster.see(view.node, view.campaign, view.viewer)
   @views += 1
